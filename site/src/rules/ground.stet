@@ -1,0 +1,72 @@
+// The ground between the two sites, and how much signal it takes.
+//
+// A radio beam needs room around its line of sight: 60% of the first Fresnel zone. Whatever reaches
+// furthest into that room sets the loss. Heights are in centimetres, and losses are in tenths of a
+// decibel.
+import ./controls { Mast }
+
+// The profile is surveyed at the ends of this many equal spans.
+pub const spans = 80
+
+// An edge that just touches the line of sight takes 6 dB.
+pub const grazing_loss = 60
+
+// The link runs at 5.8 GHz. This is in tenths of a millimetre.
+const wavelength = 517
+
+pub type Station = Int where 0 <= it <= spans
+pub type Room = Int where it >= 1
+
+// One surveyed point. `room` is the clear air that the beam needs there, below its line of sight.
+pub data Post { station: Station, soil: Int, trees: Int = 0, room: Room }
+
+pub data Terrain { metres: Int, near_roof: Int, far_roof: Int, posts: List<Post> }
+
+pub fn Post.top(self) -> Int { @soil + @trees }
+
+pub fn room_needed(metres: Int, station: Station) -> Room {
+  fresnel_radius = (wavelength * metres * station * (spans - station)).isqrt() / spans
+  max(fresnel_radius * 6 / 10, 1)
+}
+
+// Returns the height of the line between two dishes, given the height of each.
+pub fn sight_line(near: Int, far: Int, station: Station) -> Int {
+  (near * (spans - station) + far * station).floor_div(spans)
+}
+
+pub fn Terrain.beam_height(self, near: Mast, far: Mast, station: Station) -> Int {
+  sight_line(@near_roof + near * 100, @far_roof + far * 100, station)
+}
+
+// This is a straight-line fit to the loss over a knife edge. The tests compare the two.
+pub fn Post.loss(self, beam_height: Int) -> Int {
+  claim result >= 0
+  claim (result == 0) == (@top() + @room <= beam_height)
+  claim if @top() >= beam_height { result >= grazing_loss }
+
+  intrusion = max(@top() + @room - beam_height, 0)
+  (intrusion * grazing_loss).ceil_div(@room)
+}
+
+pub fn Terrain.loss_at(self, post: Post, near: Mast, far: Mast) -> Int {
+  post.loss(@beam_height(near, far, post.station))
+}
+
+pub fn Terrain.loss(self, near: Mast, far: Mast) -> Int {
+  claim result >= 0
+  claim every post in @posts { result >= @loss_at(post, near, far) }
+  claim result == 0 or any post in @posts { result == @loss_at(post, near, far) }
+
+  @posts.map(post => @loss_at(post, near, far)).max() else 0
+}
+
+pub proof fn raising_a_mast_never_hurts(
+  terrain: Terrain,
+  near: Mast,
+  far: Mast,
+  higher_near: Mast,
+  higher_far: Mast,
+) {
+  require near <= higher_near and far <= higher_far
+  claim terrain.loss(higher_near, higher_far) <= terrain.loss(near, far)
+}
