@@ -1,0 +1,45 @@
+// The rules of SPEC.md, proved for every link and every setup. None of this runs in the page.
+import ./controls { End, Setup }
+import ./link { Link }
+
+// Signal strength always depends on both dishes: however bad the rest of the link is, a dish that
+// turns changes the signal by just what its own pattern says.
+pub proof fn each_dish_always_counts(link: Link, before: Setup, turned: Setup, end: End) {
+  require turned.dish(end.other()) == before.dish(end.other())
+  require turned.dish(end).mast == before.dish(end).mast
+  claim link.signal(turned) - link.signal(before)
+    == link.offset(before, end).loss() - link.offset(turned, end).loss()
+}
+
+// It always depends on the ground too, however the dishes are aimed.
+pub proof fn the_ground_always_counts(link: Link, setup: Setup) {
+  claim link.signal(link.with_known_masts(setup)) - link.signal(setup)
+    == link.terrain.loss(setup.near.mast, setup.far.mast)
+}
+
+// A side lobe never passes as alignment, at either end and whatever the masts are.
+pub proof fn a_side_lobe_never_passes(link: Link, setup: Setup, end: End) {
+  claim if link.passes(setup) { link.offset(setup, end).lobe() == :main }
+}
+
+// This is the harm, put without the pattern's idea of a lobe. Nobody is told to climb down from a
+// dish that's more than three steps, or 1.5°, off in sweep or in tilt.
+pub proof fn a_dish_that_points_away_never_passes(link: Link, setup: Setup, end: End) {
+  require link.passes(setup)
+  claim (setup.dish(end).pan - link.known.dish(end).pan).abs() <= 3
+  claim (setup.dish(end).tilt - link.known.dish(end).tilt).abs() <= 3
+}
+
+// Nor does a link pass if soil or trees touch its line of sight.
+pub proof fn a_blocked_path_never_passes(link: Link, setup: Setup) {
+  require link.passes(setup)
+  claim every post in link.terrain.posts {
+    post.soil + post.trees < link.terrain.beam_height(setup.near.mast, setup.far.mast, post.station)
+  }
+}
+
+// Every link has a known setup that passes. controls.stet proves that whole steps can reach it.
+pub proof fn the_known_setup_passes(link: Link) {
+  claim link.signal(link.known) == link.expected
+  claim link.passes(link.known)
+}
