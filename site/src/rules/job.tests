@@ -1,0 +1,66 @@
+import ./ground { Post, Terrain }
+
+test "a job starts out failing, and whole steps lead to a pass" (
+  lesson: Lesson,
+  number: JobNumber,
+) {
+  job = Job(lesson, number)
+  expect not job.link.passes(job.start)
+
+  var setup = job.start
+  for end in End.all {
+    while setup.dish(end).move_toward(job.link.known.dish(end)) is some(move) {
+      setup = setup.after(end, move)
+    }
+  }
+
+  expect job.link.signal(setup) == job.link.expected
+}
+
+test "the first lesson leaves only the near dish to aim" (number: JobNumber) {
+  job = Job(:first_signal, number)
+  losses = job.link.losses(job.start)
+  expect losses.near >= 100 and losses.far == 0 and losses.ground == 0
+}
+
+test "no single step improves on the false peak" (number: JobNumber, end: End) {
+  job = Job(:false_peak, number)
+  signal = job.link.signal(job.start)
+  expect signal == job.link.expected - 110
+  for move in [controls.Move.left, :right, :up, :down] {
+    expect job.link.signal(job.start.after(end, move)) < signal
+  }
+}
+
+test "no aim gets past a ridge with the starting masts" (number: JobNumber, is_wooded: Bool) {
+  job = Job(if is_wooded { :old_survey } else { :ridge }, number)
+  expect not job.link.passes(job.link.with_true_aim(job.start))
+}
+
+test "the old survey looks clear without its trees" (number: JobNumber) {
+  terrain = Job(:old_survey, number).link.terrain
+  surveyed = Terrain { ..terrain, posts: terrain.posts.map(post => Post { ..post, trees: 0 }) }
+  expect surveyed.loss(3, 3) == 0
+}
+
+test "the false peak is at either end" {
+  at_near = List
+    .filled_by(40, i => Job(:false_peak, i + 1))
+    .count(job => job.link.losses(job.start).near > 0)
+  expect 10 <= at_near <= 30
+}
+
+test "the expected signal falls by 6 dB when the path doubles" {
+  expect free_space_signal(3000) == -390 and free_space_signal(6000) == -450
+}
+
+expect number_after(1) == 2 and number_after(9999) == 1
+
+test "every job that has a number can be made, and needs work" {
+  set_time_limit(120s)
+  lesson = Lesson.all[each(0..6)]
+  for number in 1..=last_number {
+    job = Job(lesson, number)
+    expect job.link.passes(job.link.known) and not job.link.passes(job.start)
+  }
+}
