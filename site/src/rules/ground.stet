@@ -24,6 +24,10 @@ pub data Terrain { metres: Int, near_roof: Int, far_roof: Int, posts: List<Post>
 
 pub fn Post.top(self) -> Int { @soil + @trees }
 
+pub fn Terrain.without_trees(self) -> Terrain {
+  Terrain { ..self, posts: @posts.map(post => Post { ..post, trees: 0 }) }
+}
+
 pub fn room_needed(metres: Int, station: Station) -> Room {
   fresnel_radius = (wavelength * metres * station * (spans - station)).isqrt() / spans
   max(fresnel_radius * 6 / 10, 1)

@@ -1,5 +1,3 @@
-import ./ground { Post, Terrain }
-
 test "a job starts out failing, and whole steps lead to a pass" (
   lesson: Lesson,
   number: JobNumber,
@@ -38,9 +36,7 @@ test "no aim gets past a ridge with the starting masts" (number: JobNumber, is_w
 }
 
 test "the old survey looks clear without its trees" (number: JobNumber) {
-  terrain = Job(:old_survey, number).link.terrain
-  surveyed = Terrain { ..terrain, posts: terrain.posts.map(post => Post { ..post, trees: 0 }) }
-  expect surveyed.loss(3, 3) == 0
+  expect Job(:old_survey, number).link.terrain.without_trees().loss(3, 3) == 0
 }
 
 test "the false peak is at either end" {
