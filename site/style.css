@@ -19,3 +19,25 @@
 }
 
 html, body { background: light-dark(#f7f1e7, #0f1216); }
+
+.workbench { display: grid; gap: 12px; max-width: 1340px; margin: 0 auto; padding: 12px 20px 20px; }
+
+/* A roof on each side, and the meter between them. */
+.bench {
+  display: grid;
+  grid-template: "near middle far" / minmax(0, 1fr) 320px minmax(0, 1fr);
+  gap: 12px;
+}
+
+.panel {
+  display: flex;
+  flex-direction: column;
+  justify-content: space-between;
+  gap: 8px;
+  padding: 12px;
+  border-radius: var(--panel-radius);
+  background: var(--panel);
+  color: var(--panel-text);
+}
+
+.panel.middle { grid-area: middle; }

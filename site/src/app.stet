@@ -2,16 +2,13 @@
 // whole class can be given the same one.
 import ./rules/job { Job, JobNumber }
 import ./rules/lessons { Lesson }
-import ./views/scene { Scene }
+import ./views/workbench { Workbench }
 
 view Trainer(lesson: Lesson = :first_signal, job: JobNumber = 1) at "/" {
   live current = Job(lesson, job)
 
   <title>"{lesson.title} · Aiming a Wireless Dish"</title>
-  <main>
-    <h1>{lesson.title}</h1>
-    <Scene job={@current} setup={@current.start} shows_trees={false}/>
-  </main>
+  <Workbench key="{lesson.name} {job}" job={@current}/>
 }
 
 view NotFound() at else {

@@ -1,0 +1,59 @@
+// The signal meter. Its readings jitter around the true signal, and no verdict depends on them.
+import ./controls { Setup }
+import ./job { Job }
+
+// This many readings fit on the meter's chart.
+pub const memory = 150
+
+// The meter averages this many readings, once the dishes have been still for that long.
+const settling_count = 15
+
+// A setup is called steady if those readings are all within 1 dB of each other.
+const steady_spread = 10
+
+// A random push on the needle, as a percentage of the most that it can jitter.
+pub type Gust = Int where -100 <= it <= 100
+
+// Returns how far a reading can be from the truth. Tall masts sway in the wind, and a weak signal
+// is noisy.
+pub fn jitter(job: Job, setup: Setup) -> Int {
+  2 + job.lesson.wind * (2 + setup.total_mast() / 6) + job.link.losses(setup).total() / 60
+}
+
+pub fn reading(job: Job, setup: Setup, gust: Gust) -> Int {
+  job.link.signal(setup) + jitter(job, setup) * gust / 100
+}
+
+// `still_count` is how many readings have been taken since anything moved.
+pub type Meter {
+  pub readonly readings: List<Int>,
+  pub readonly peak: Int,
+  setup: Setup,
+  still_count: Int,
+}
+  claim 1 <= @readings.size <= memory
+
+pub fn Meter.new(setup: Setup, first: Int) -> Meter {
+  Meter { readings: [first], peak: first, setup, still_count: 1 }
+}
+
+pub fn Meter.record(edit self, setup: Setup, level: Int) {
+  if @readings.size == memory { _ = @readings.remove(0) }
+  @readings.push(level)
+  @peak = max(@peak, level)
+  @still_count = if setup == @setup { @still_count + 1 } else { 1 }
+  @setup = setup
+}
+
+pub fn Meter.latest(self) -> Int { @readings[@readings.size - 1] }
+
+pub data Settled { average: Int, is_steady: Bool }
+
+// Returns none while the latest readings mix more than one setup.
+pub fn Meter.settled(self) -> Settled? {
+  if @still_count < settling_count { return none }
+  recent = @readings[@readings.size - settling_count..]
+  spread = (try recent.max()) - (try recent.min())
+  average = (recent.sum() + settling_count / 2).floor_div(settling_count)
+  Settled { average, is_steady: spread <= steady_spread }
+}

@@ -1,0 +1,24 @@
+import test_tabs { css, open_tab, wait }
+
+test "the needle is upright at the middle of its scale, and rests on its pin below it" {
+  expect [-700, -300, -1100, -1400].map(angle_of) == [0.0, 52.0, -52.0, -52.0]
+}
+
+test "the chart has the newest reading at the right, and scales to the weakest" {
+  expect chart_points([-550, -475, -400], -400) == "296,72 298,44 300,16"
+  expect chart_points([-700, -550], -400) == "298,72 300,44"
+}
+
+test "on the false peak the meter jitters a little, and calls itself steady" with test_tabs {
+  tab = open_tab("/?lesson=false_peak")
+  expect tab.texts(css(".lamp")) == ["Settling"]
+  var seen = Set<Text>()
+  for _ in 0..20 {
+    wait(100ms)
+    seen.add(tab.texts(css(".reading"))[0])
+  }
+
+  expect tab.texts(css(".lamp")) == ["Steady"]
+  expect tab.texts(css(".goal dd")) == ["−46.0"]
+  expect 2 <= seen.size <= 7 and seen.has("−57.0 dBm")
+}
