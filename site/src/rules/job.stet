@@ -35,7 +35,7 @@ pub fn Job.new(lesson: Lesson, number: JobNumber) -> Job {
   }
 
   link = Link(terrain, known, free_space_signal(terrain.metres))
-  Job { lesson, number, route: routes[rng.below(routes.size)], link, start }
+  Job { lesson, number, route: routes[(number - 1 + Int(lesson)) % routes.size], link, start }
 }
 
 pub fn Job.town(self, end: End) -> Text {
@@ -52,7 +52,7 @@ fn choose_faults(edit rng: Rng, lesson: Lesson) -> Faults {
     :call_out => Faults {
       near: if rng.chance(0.5) { :side_lobe } else { :lost },
       far: Aim.all[rng.below(Aim.all.size)],
-      obstacle: Obstacle.all[rng.below(Obstacle.all.size)],
+      obstacle: if rng.chance(0.5) { :ridge } else { :wooded_ridge },
     }
   }
 
