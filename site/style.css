@@ -41,3 +41,7 @@ html, body { background: light-dark(#f7f1e7, #0f1216); }
 }
 
 .panel.middle { grid-area: middle; }
+.panel.near { grid-area: near; --end: var(--near); }
+.panel.far { grid-area: far; --end: var(--far); }
+.panel header { display: flex; align-items: center; justify-content: space-between; gap: 8px; }
+.panel h2 { margin: 0; color: var(--end, inherit); font-size: 1rem; }

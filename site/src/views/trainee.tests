@@ -1,0 +1,13 @@
+// Things that a trainee does and reads, which several files' page tests share.
+import test_tabs { BrowserTab, css, wait }
+
+pub fn click_times(tab: BrowserTab, label: Str, times: Int) {
+  for _ in 0..times { tab.click(label) }
+}
+
+// Waits for the meter to settle, and returns its average in dBm.
+pub fn settled_signal(tab: BrowserTab) -> F64 {
+  wait(2s)
+  tab.texts(css(".figures dd"))[0].replace("−", "-").to_float()
+    else panic("the meter hasn't settled")
+}
