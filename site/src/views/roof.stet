@@ -1,4 +1,4 @@
-// The controls on one roof.
+// The controls on one roof, below its map.
 import icons { Icon }
 import ../rules/controls { Dish, End, Move }
 import ../rules/units
@@ -12,9 +12,10 @@ pub table move_name(move: Move) -> Str {
   :lower => "Lower the mast"
 }
 
-pub view Roof(end: End, town: Str, dish: Dish, on.move: Move) {
+pub view Roof(end: End, town: Str, dish: Dish, children: view(), on.move: Move) {
   <section class="panel {end.name}" aria-label="{town} roof">
     <header><h2>"{town} dish"</h2></header>
+    children()
     <div class="controls">
       <Control label="Sweep" setting={units.degrees(dish.pan)}>
         <Step town={town} dish={dish} move={:left} on.move={on.move(value)}/>

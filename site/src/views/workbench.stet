@@ -1,17 +1,24 @@
 // One visit to a job. It keeps the state of that visit, and so starts over with each job.
 import ../rules/attempt { Attempt }
-import ../rules/controls { End, Move }
+import ../rules/chalk { Chalk }
+import ../rules/controls { Dish, End, Move }
 import ../rules/job { Job }
 import ../rules/meter { Meter, reading }
 import ./gauge { Gauge }
 import ./roof { Roof }
 import ./scene { Scene }
+import ./slate { Slate }
 
 const reading_interval = 100ms
+const swing_interval = 50ms
 
 pub view Workbench(job: Job) {
   var work = Attempt(job.start)
   var signal_meter = Meter(job.start, reading(job, job.start, 0))
+  var chalks = [Chalk(), Chalk()]
+
+  // A dish that's been sent somewhere by the pointer gets there a step at a time.
+  var swing: (End, Dish)? = none
 
   fn take_reading() {
     // Two dice make small gusts commoner than large ones.
@@ -23,6 +30,23 @@ pub view Workbench(job: Job) {
   fn step(end: End, move: Move) {
     @work.step(end, move)
     take_reading()
+    @chalks[Int(end)].mark(@work.setup(), end, @signal_meter.latest())
+  }
+
+  fn nudge(end: End, move: Move) {
+    @swing = none
+    step(end, move)
+  }
+
+  task swing_dish {
+    run while @swing is not none
+
+    while @swing is some((end, goal)) and @work.setup().dish(end).move_toward(goal) is some(move) {
+      step(end, move)
+      await sleep(swing_interval)
+    }
+
+    @swing = none
   }
 
   task watch_meter {
@@ -37,12 +61,15 @@ pub view Workbench(job: Job) {
     <Scene job={job} setup={@work.setup()} shows_trees={false}/>
     <div class="bench">
       for end in End.all {
-        <Roof
-          end={end}
-          town={job.town(end)}
-          dish={@work.setup().dish(end)}
-          on.move={step(end, value)}
-        />
+        (town, dish) = (job.town(end), @work.setup().dish(end))
+        <Roof end={end} town={town} dish={dish} on.move={nudge(end, value)}>
+          <Slate
+            town={town}
+            dish={dish}
+            chalk={@chalks[Int(end)]}
+            on.aim={@swing = value.map(goal => (end, goal))}
+          />
+        </Roof>
       }
       <section class="panel middle" aria-label="Signal meter">
         <Gauge meter={@signal_meter} link={job.link}/>

@@ -1,0 +1,65 @@
+import test_tabs { BrowserTab, css, open_blank_tab, open_tab, wait }
+import ./trainee { settled_signal }
+
+with test_tabs
+
+fn point_at_aim(tab: BrowserTab, pan: F64, tilt: F64) {
+  tab.point_at(css(".near .slate"), pan * 10.0, -tilt * 10.0)
+}
+
+fn click_aim(tab: BrowserTab, pan: F64, tilt: F64) {
+  point_at_aim(tab, pan, tilt)
+  tab.pointer_down()
+  tab.pointer_up()
+}
+
+test "a click swings the dish there a step at a time, and chalks each step" {
+  tab = open_tab("/")
+  click_aim(tab, -9.0, -4.0)
+  wait(2s)
+  expect tab.texts(css(".near .setting")) == ["−4.5°", "−2.0°", "3 m"]
+  expect tab.attribute(css(".near .crosshair"), "transform") == "translate(-90 40)"
+  expect tab.count(css(".near .mark")) == 16 + 8 and tab.count(css(".far .mark")) == 0
+  expect settled_signal(tab).is_near(-44.0, 0.3)
+}
+
+test "a drag off the edge stops at the bracket's end, and hovering afterward does nothing" {
+  tab = open_tab("/")
+  point_at_aim(tab, 7.0, 4.0)
+  tab.pointer_down()
+  point_at_aim(tab, 30.0, 4.0)
+  tab.pointer_up()
+  point_at_aim(tab, 0.0, 0.0)
+  wait(3s)
+  expect tab.texts(css(".near .setting")) == ["+12.0°", "+2.0°", "3 m"]
+}
+
+test "a button interrupts a swing" {
+  tab = open_tab("/")
+  click_aim(tab, -24.0, 4.0)
+  wait(300ms)
+  tab.click("Raise the mast at Limuru")
+  stopped = tab.texts(css(".near .setting"))
+  wait(3s)
+  expect tab.texts(css(".near .setting")) == stopped
+  expect stopped[0] != "−12.0°" and stopped[2] == "4 m"
+}
+
+test "a touch that's canceled stops the swing" {
+  tab = open_blank_tab()
+  tab.add_touch_screen()
+  tab.visit("/")
+  tab.finger_down(css(".near .slate"), -230.0, -40.0)
+  wait(300ms)
+  tab.cancel_touch()
+  stopped = tab.texts(css(".near .setting"))
+  wait(1s)
+  expect tab.texts(css(".near .setting")) == stopped and stopped[0] != "+3.5°"
+}
+
+test "the ring goes round the strongest mark" {
+  tab = open_tab("/?lesson=false_peak")
+  for move in ["down", "up", "up"] { tab.click("Tilt {move} at Kiserian") }
+  expect tab.attribute(css(".far .best"), "cx") == "-50"
+  expect tab.attribute(css(".far .best"), "cy") == "-70"
+}
