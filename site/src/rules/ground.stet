@@ -15,12 +15,15 @@ pub const grazing_loss = 60
 const wavelength = 517
 
 pub type Station = Int where 0 <= it <= spans
-pub type Room = Int where it >= 1
+
+// Nothing on Earth is 10 km high. Saying so shows the prover that no sum of heights overflows.
+pub type Height = Int where -1_000_000 <= it <= 1_000_000
+pub type Room = Int where 1 <= it <= 1_000_000
 
 // One surveyed point. `room` is the clear air that the beam needs there, below its line of sight.
-pub data Post { station: Station, soil: Int, trees: Int = 0, room: Room }
+pub data Post { station: Station, soil: Height, trees: Height = 0, room: Room }
 
-pub data Terrain { metres: Int, near_roof: Int, far_roof: Int, posts: List<Post> }
+pub data Terrain { metres: Int, near_roof: Height, far_roof: Height, posts: List<Post> }
 
 pub fn Post.top(self) -> Int { @soil + @trees }
 

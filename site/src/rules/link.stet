@@ -8,11 +8,13 @@ import ./ground { Post, Terrain }
 // A link passes if its signal is within 3 dB of what's expected.
 pub const allowance = 30
 
+pub type Expected = Int where -2000 <= it <= 0
+
 // `known` is the setup that the link was built around. Its dishes point straight at each other.
 pub type Link {
   pub readonly terrain: Terrain,
   pub readonly known: Setup,
-  pub readonly expected: Int,
+  pub readonly expected: Expected,
 }
   claim every post in @terrain.posts { has_room(post, @terrain, @known) }
 
@@ -23,7 +25,7 @@ spec fn has_room(post: Post, terrain: Terrain, setup: Setup) -> Bool {
 
 // Builds a link around a setup, by cutting away any ground that would crowd that setup's beam. So
 // the code that makes up landscapes can't make a job impossible, whatever it proposes.
-pub fn Link.new(proposed: Terrain, known: Setup, expected: Int) -> Link {
+pub fn Link.new(proposed: Terrain, known: Setup, expected: Expected) -> Link {
   claim result.known == known and result.expected == expected
 
   posts = proposed.posts.map(post => {
