@@ -1,14 +1,28 @@
 // A trainer for aiming both ends of a rooftop radio link. The address names the job, so that a
 // whole class can be given the same one.
+import ./rules/attempt { Attempt }
 import ./rules/job { Job, JobNumber }
 import ./rules/lessons { Lesson }
-import ./views/workbench { Workbench }
+import ./views/debrief { Debrief }
+import ./views/rooftops { Rooftops }
 
 view Trainer(lesson: Lesson = :first_signal, job: JobNumber = 1) at "/" {
   live current = Job(lesson, job)
 
   <title>"{lesson.title} · Aiming a Wireless Dish"</title>
-  <Workbench key="{lesson.name} {job}" job={@current}/>
+  <Visit key="{lesson.name} {job}" job={@current}/>
+}
+
+// This keeps the work on one job, and starts over with the next.
+view Visit(job: Job) {
+  var work = Attempt(job.start)
+  var is_on_roof = true
+
+  if @is_on_roof {
+    <Rooftops job={job} work={edit @work} on.climb_down={@is_on_roof = false}/>
+  } else {
+    <Debrief job={job} work={@work}/>
+  }
 }
 
 view NotFound() at else {

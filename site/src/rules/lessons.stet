@@ -11,3 +11,27 @@ pub table Lesson | title: Str       | wind: Int {
 }
 
 pub fn Lesson.next(self) -> Lesson? { Lesson.all.get(Int(self) + 1) }
+
+pub fn Lesson.briefing(self) -> Text {
+  match self {
+    :first_signal =>
+      "Wanjiru has aimed the right-hand dish, so the left one is yours. Sweep it from stop "
+        + "to stop, go back to the strongest reading, then do the same with tilt. Repeat until the "
+        + "needle is in the green."
+    :false_peak =>
+      "Yesterday's crew swear this link is peaked: the reading is steady, and every nudge "
+        + "makes it worse. The customer says it crawls. Compare it with the expected signal, and decide."
+    :both_ends =>
+      "A new install, and neither dish has been aimed. Get the best you can from one roof, "
+        + "then cross to the other. Only move one dish at a time."
+    :ridge =>
+      "Both dishes are nearly right, yet the signal is poor. Look at the profile before you "
+        + "reach for a spanner: the whole pale band has to clear the ground. Steel costs money."
+    :old_survey =>
+      "The profile looks clear, but it was surveyed nine years ago, and blue gums grow fast. "
+        + "Test each suspect by itself. There may be more than one."
+    :call_out =>
+      "A storm came through last night, and it's still blowing. Nobody knows what's wrong. "
+        + "Trust the meter's average, and not its peak."
+  }
+}

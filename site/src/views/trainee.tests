@@ -11,3 +11,8 @@ pub fn settled_signal(tab: BrowserTab) -> F64 {
   tab.texts(css(".figures dd"))[0].replace("−", "-").to_float()
     else panic("the meter hasn't settled")
 }
+
+pub fn climb_down(tab: BrowserTab) { tab.click("Lock off and climb down") }
+
+// In the first false peak job, the far dish is tilted ten steps too high.
+pub fn mend_false_peak(tab: BrowserTab) { click_times(tab, "Tilt down at Kiserian", 10) }

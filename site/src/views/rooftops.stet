@@ -1,9 +1,11 @@
-// One visit to a job. It keeps the state of that visit, and so starts over with each job.
+// The screen where the trainee works, with both roofs and the meter.
 import ../rules/attempt { Attempt }
 import ../rules/chalk { Chalk }
 import ../rules/controls { Dish, End, Move }
 import ../rules/job { Job }
 import ../rules/meter { Meter, reading }
+import ../rules/units { dbm }
+import ./banner { Banner }
 import ./gauge { Gauge }
 import ./roof { Roof }
 import ./scene { Scene }
@@ -12,9 +14,8 @@ import ./slate { Slate }
 const reading_interval = 100ms
 const swing_interval = 50ms
 
-pub view Workbench(job: Job) {
-  var work = Attempt(job.start)
-  var signal_meter = Meter(job.start, reading(job, job.start, 0))
+pub view Rooftops(job: Job, edit work: Attempt, on.climb_down) {
+  var signal_meter = Meter(@work.setup(), reading(job, @work.setup(), 0))
   var chalks = [Chalk(), Chalk()]
 
   // A dish that's been sent somewhere by the pointer gets there a step at a time.
@@ -57,7 +58,13 @@ pub view Workbench(job: Job) {
   }
 
   <main class="workbench">
-    <h1>{job.lesson.title}</h1>
+    <Banner
+      title={job.lesson.title}
+      note="Job {job.number} · Expect {dbm(job.link.expected)} · Passes at {dbm(job.link.pass_mark())}"
+      text={job.lesson.briefing()}
+    >
+      <button class="primary" on.click={on.climb_down()}>"Lock off and climb down"</button>
+    </Banner>
     <Scene job={job} setup={@work.setup()} shows_trees={false}/>
     <div class="bench">
       for end in End.all {

@@ -1,0 +1,31 @@
+import ./samples { off_by, sample_link }
+
+fn told(setup: Setup) -> Text {
+  job = Job { ..Job(:first_signal, 1), link: sample_link() }
+  "{headline(job, setup)}. {explanation(job, setup)}"
+}
+
+test "a pass that isn't peaked says what was left" {
+  expect told(off_by(2, 0))
+    == "Safi! The link passes. Both dishes are on the main beam. "
+      + "The path is clear. There was still 1.2 dB to find."
+}
+
+test "the edge of the main beam isn't called a side lobe" {
+  expect told(off_by(4, 0))
+    == "Aim limited this link. Both dishes are on the main beam. "
+      + "The path is clear. No height of mast would pass with this aim."
+}
+
+test "two small faults are blamed together" {
+  expect told(off_by(2, 2, masts: 5))
+    == "Aim and the ridge added up to a fail. "
+      + "Both dishes are on the main beam. The ridge takes 1.5 dB. "
+      + "Finer aim or taller masts would have passed."
+}
+
+test "each dish has its own finding" {
+  expect finding(sample_link(), off_by(3, 16), :near) == "Main beam, 1.5° off"
+  expect finding(sample_link(), off_by(3, 16), :far) == "Side lobe 2, 8.0° off"
+  expect told(off_by(10, 16)).contains("Both dishes are on side lobes.")
+}

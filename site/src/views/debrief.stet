@@ -1,0 +1,53 @@
+// The screen after the trainee climbs down, which shows all that was hidden from them.
+import ../rules/attempt { Attempt }
+import ../rules/controls { End }
+import ../rules/job { Job, number_after }
+import ../rules/report
+import ./banner { Banner }
+import ./scene { Scene }
+import ./scorecard { Awards, Budget }
+
+pub view Debrief(job: Job, work: Attempt) {
+  final = work.setup()
+  passed = job.link.passes(final)
+
+  <main class="workbench" class.passed={passed} class.failed={not passed} tabindex="-1" autofocus>
+    <Banner
+      title={report.headline(job, final)}
+      note="{job.lesson.title}, job {job.number}"
+      text={report.explanation(job, final)}
+    >
+      <NextJobs job={job} passed={passed}/>
+    </Banner>
+    <Scene job={job} setup={final} shows_trees={true}/>
+    <div class="bench">
+      <section class="panel middle" aria-label="Result">
+        <Budget job={job} setup={final}/>
+        <Awards job={job} setup={final}/>
+      </section>
+      for end in End.all {
+        <section class="panel {end.name}" aria-label="{job.town(end)} roof">
+          <header>
+            <h2>"{job.town(end)} dish"</h2>
+            <span class="finding">{report.finding(job.link, final, end)}</span>
+          </header>
+        </section>
+      }
+    </div>
+  </main>
+}
+
+view NextJobs(job: Job, passed: Bool) {
+  next = if passed { job.lesson.next() } else { none }
+
+  <a
+    class="button"
+    class.primary={next is none}
+    href="?lesson={job.lesson.name}&job={number_after(job.number)}"
+  >
+    "Another like this"
+  </a>
+  if next is some(lesson) {
+    <a class="button primary" href="?lesson={lesson.name}">"Next lesson"</a>
+  }
+}

@@ -1,0 +1,65 @@
+import test_tabs { css, open_tab, wait }
+import ./trainee { click_times, climb_down, mend_false_peak }
+
+with test_tabs
+
+test "a side lobe fails, however long it has read steady" {
+  tab = open_tab("/?lesson=false_peak")
+  expect tab.texts(css(".note")) == ["Job 1 · Expect −46.0 dBm · Passes at −49.0 dBm"]
+  wait(20s)
+  expect tab.is_visible("Steady")
+  climb_down(tab)
+  expect tab.texts(css("h1")) == ["Aim limited this link"]
+  expect tab.has_text(css(".story"), "The Kiserian dish is on a side lobe. The path is clear.")
+  expect tab.texts(css(".finding")) == ["Main beam, dead centre", "Side lobe 1, 5.0° off"]
+  expect tab.texts(css(".outcome > *")) == ["−57.0 dBm", "11.0 dB short"]
+  expect tab.count(css(".earned")) == 0 and not tab.is_visible("Next lesson")
+}
+
+test "the main beam passes, and leads to the next lesson" {
+  tab = open_tab("/?lesson=false_peak")
+  mend_false_peak(tab)
+  climb_down(tab)
+  expect tab.texts(css("h1")) == ["Safi! The link passes"]
+  expect tab.texts(css(".outcome > *")) == ["−46.0 dBm", "as expected"]
+  expect tab.count(css(".earned")) == 3
+  tab.click("Next lesson")
+  expect tab.texts(css("h1")) == ["Both ends"]
+}
+
+test "good aim behind a ridge is blamed on the ridge" {
+  tab = open_tab("/?lesson=ridge")
+  climb_down(tab)
+  expect tab.texts(css("h1")) == ["The ridge limited this link"]
+  expect tab.has_text(css(".story"), "Masts of 9 m and 11 m clear the path.")
+}
+
+test "the tallest masts pass, but earn neither the mast star nor the peaking one" {
+  tab = open_tab("/?lesson=ridge")
+  click_times(tab, "Raise the mast at Machakos", 12)
+  click_times(tab, "Raise the mast at Mumbuni", 12)
+  climb_down(tab)
+  expect tab.texts(css(".earned .award")) == ["Passed, within 3 dB"]
+  expect tab.is_visible("Passed on 22 m of mast or less (used 30)")
+}
+
+test "the debrief shows the trees, and shares out the loss" {
+  tab = open_tab("/?lesson=old_survey")
+  climb_down(tab)
+  expect tab.texts(css("h1")) == ["Aim and the ridge both limited this link"]
+  expect tab.has_text(css(".story"), "Trees that the survey missed take 11.2 dB.")
+  expect tab.count(css(".tree")) == 7
+  expect tab.texts(css(".cause")) == ["Nyeri aim", "Kiganjo aim", "Ground"]
+  expect tab.texts(css(".amount")) == ["1.4 dB", "11.0 dB", "11.2 dB"]
+  expect tab.texts(css(".outcome > *")) == ["−66.6 dBm", "23.6 dB short"]
+  expect tab.attribute(css(".losses li:last-child .bar"), "style")?.contains("74%") == true
+}
+
+test "another job starts afresh" {
+  tab = open_tab("/")
+  tab.click("Raise the mast at Limuru")
+  climb_down(tab)
+  tab.click("Another like this")
+  expect tab.texts(css("h2")) == ["Ngong dish", "Kiserian dish"]
+  expect tab.texts(css(".near .setting"))[2] == "3 m" and tab.count(css(".mark")) == 0
+}
