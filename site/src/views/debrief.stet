@@ -4,6 +4,7 @@ import ../rules/controls { End }
 import ../rules/job { Job, number_after }
 import ../rules/report
 import ./banner { Banner }
+import ./pattern { Legend, Pattern, SearchPath }
 import ./scene { Scene }
 import ./scorecard { Awards, Budget }
 
@@ -31,6 +32,10 @@ pub view Debrief(job: Job, work: Attempt) {
             <h2>"{job.town(end)} dish"</h2>
             <span class="finding">{report.finding(job.link, final, end)}</span>
           </header>
+          <Pattern true_aim={job.link.known.dish(end)}>
+            <SearchPath town={job.town(end)} trail={work.trail} end={end}/>
+          </Pattern>
+          <Legend/>
         </section>
       }
     </div>
