@@ -5,10 +5,14 @@ import ../rules/job { Job, number_after }
 import ../rules/report
 import ./banner { Banner }
 import ./pattern { Legend, Pattern, SearchPath }
+import ./replay { Replay }
 import ./scene { Scene }
 import ./scorecard { Awards, Budget }
 
 pub view Debrief(job: Job, work: Attempt) {
+  // The verdict is on the final setup, while the pictures and figures follow the replay.
+  var step = work.steps()
+  live shown = work.trail[@step]
   final = work.setup()
   passed = job.link.passes(final)
 
@@ -20,20 +24,21 @@ pub view Debrief(job: Job, work: Attempt) {
     >
       <NextJobs job={job} passed={passed}/>
     </Banner>
-    <Scene job={job} setup={final} shows_trees={true}/>
+    <Scene job={job} setup={@shown} shows_trees={true}/>
     <div class="bench">
       <section class="panel middle" aria-label="Result">
-        <Budget job={job} setup={final}/>
+        <Budget job={job} setup={@shown}/>
+        <Replay link={job.link} trail={work.trail} step={edit @step}/>
         <Awards job={job} setup={final}/>
       </section>
       for end in End.all {
         <section class="panel {end.name}" aria-label="{job.town(end)} roof">
           <header>
             <h2>"{job.town(end)} dish"</h2>
-            <span class="finding">{report.finding(job.link, final, end)}</span>
+            <span class="finding">{report.finding(job.link, @shown, end)}</span>
           </header>
           <Pattern true_aim={job.link.known.dish(end)}>
-            <SearchPath town={job.town(end)} trail={work.trail} end={end}/>
+            <SearchPath town={job.town(end)} trail={work.trail[..@step + 1]} end={end}/>
           </Pattern>
           <Legend/>
         </section>

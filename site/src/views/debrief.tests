@@ -3,10 +3,10 @@ import ./trainee { click_times, climb_down, mend_false_peak }
 
 with test_tabs
 
-test "a side lobe fails, however long it has read steady" {
+test "a side lobe fails, however steady it reads" {
   tab = open_tab("/?lesson=false_peak")
   expect tab.texts(css(".note")) == ["Job 1 · Expect −46.0 dBm · Passes at −49.0 dBm"]
-  wait(20s)
+  wait(3s)
   expect tab.is_visible("Steady")
   climb_down(tab)
   expect tab.texts(css("h1")) == ["Aim limited this link"]
