@@ -21,6 +21,9 @@
 html, body { background: light-dark(#f7f1e7, #0f1216); }
 
 .workbench { display: grid; gap: 12px; max-width: 1340px; margin: 0 auto; padding: 12px 20px 20px; }
+.workbench:focus { outline: none; }
+.workbench.passed { --headline: light-dark(#1b7038, var(--good)); }
+.workbench.failed { --headline: light-dark(#a3260f, var(--bad)); }
 
 /* A roof on each side, and the meter between them. */
 .bench {

@@ -15,13 +15,20 @@ pub fn headline(job: Job, setup: Setup) -> Str {
   }
 }
 
-pub fn explanation(job: Job, setup: Setup) -> Text {
-  "{about_aim(job, setup)} {about_ground(job.link, setup)} {advice(job.link, setup)}"
+pub fn explanation(job: Job, trail: [Setup]) -> Text {
+  setup = trail[trail.size - 1]
+  "{about_aim(job, trail)} {about_ground(job.link, setup)} {advice(job.link, setup)}"
 }
 
-fn about_aim(job: Job, setup: Setup) -> Text {
-  match End.all.filter(end => job.link.offset(setup, end).lobe() != :main) {
+fn is_on_beam(link: Link, setup: Setup, end: End) -> Bool {
+  link.offset(setup, end).lobe() == :main
+}
+
+fn about_aim(job: Job, trail: [Setup]) -> Text {
+  match End.all.filter(end => not is_on_beam(job.link, trail[trail.size - 1], end)) {
     [] => "Both dishes are on the main beam."
+    [end] if trail.any(setup => is_on_beam(job.link, setup, end)) =>
+      "The {job.town(end)} dish left the main beam, and is on a side lobe."
     [end] => "The {job.town(end)} dish is on a side lobe."
     else => "Both dishes are on side lobes."
   }

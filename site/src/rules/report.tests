@@ -2,7 +2,7 @@ import ./samples { off_by, sample_link }
 
 fn told(setup: Setup) -> Text {
   job = Job { ..Job(:first_signal, 1), link: sample_link() }
-  "{headline(job, setup)}. {explanation(job, setup)}"
+  "{headline(job, setup)}. {explanation(job, [setup])}"
 }
 
 test "a pass that isn't peaked says what was left" {
@@ -28,4 +28,10 @@ test "each dish has its own finding" {
   expect finding(sample_link(), off_by(3, 16), :near) == "Main beam, 1.5° off"
   expect finding(sample_link(), off_by(3, 16), :far) == "Side lobe 2, 8.0° off"
   expect told(off_by(10, 16)).contains("Both dishes are on side lobes.")
+}
+
+test "a trainee who had the main beam and lost it is told so" {
+  job = Job { ..Job(:first_signal, 1), link: sample_link() }
+  words = explanation(job, [off_by(6, 0), off_by(7, 0)])
+  expect words.starts_with("The Limuru dish left the main beam, and is on a side lobe.")
 }

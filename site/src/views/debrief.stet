@@ -20,11 +20,11 @@ pub view Debrief(job: Job, work: Attempt) {
     <Banner
       title={report.headline(job, final)}
       note="{job.lesson.title}, job {job.number}"
-      text={report.explanation(job, final)}
+      text={report.explanation(job, work.trail)}
     >
       <NextJobs job={job} passed={passed}/>
     </Banner>
-    <Scene job={job} setup={@shown} shows_trees={true}/>
+    <Scene job={job} setup={@shown} is_revealed={true}/>
     <div class="bench">
       <section class="panel middle" aria-label="Result">
         <Budget job={job} setup={@shown}/>
@@ -38,7 +38,12 @@ pub view Debrief(job: Job, work: Attempt) {
             <span class="finding">{report.finding(job.link, @shown, end)}</span>
           </header>
           <Pattern true_aim={job.link.known.dish(end)}>
-            <SearchPath town={job.town(end)} trail={work.trail[..@step + 1]} end={end}/>
+            <SearchPath
+              town={job.town(end)}
+              trail={work.trail[..@step + 1]}
+              end={end}
+              true_aim={job.link.known.dish(end)}
+            />
           </Pattern>
           <Legend/>
         </section>

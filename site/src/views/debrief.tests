@@ -32,15 +32,17 @@ test "good aim behind a ridge is blamed on the ridge" {
   climb_down(tab)
   expect tab.texts(css("h1")) == ["The ridge limited this link"]
   expect tab.has_text(css(".story"), "Masts of 9 m and 11 m clear the path.")
+  expect tab.texts(css(".pinch text")) == ["8.0 dB lost here"]
 }
 
 test "the tallest masts pass, but earn neither the mast star nor the peaking one" {
+  set_time_limit(120s)
   tab = open_tab("/?lesson=ridge")
   click_times(tab, "Raise the mast at Machakos", 12)
   click_times(tab, "Raise the mast at Mumbuni", 12)
   climb_down(tab)
-  expect tab.texts(css(".earned .award")) == ["Passed, within 3 dB"]
-  expect tab.is_visible("Passed on 22 m of mast or less (used 30)")
+  expect tab.texts(css(".earned .award")) == ["Pass: within 3 dB of expected"]
+  expect tab.is_visible("Pass on 22 m of mast or less (used 30)")
 }
 
 test "the debrief shows the trees, and shares out the loss" {

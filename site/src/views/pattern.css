@@ -7,6 +7,17 @@ polyline { fill: none; stroke-linejoin: round; stroke-linecap: round; }
 .route { stroke: #fff; stroke-width: 1.8; }
 .start { fill: #fff; stroke: var(--panel-well); stroke-width: 2; }
 
+.label {
+  fill: #3a1607;
+  stroke: #ffe9a8;
+  stroke-width: 4;
+  stroke-linejoin: round;
+  paint-order: stroke;
+  font-size: 12px;
+  font-weight: 650;
+  text-anchor: middle;
+}
+
 .legend { display: flex; flex-wrap: wrap; align-items: center; gap: 4px 12px; font-size: 0.78rem; }
 .swatches { display: flex; align-items: center; margin-inline-start: auto; }
 .swatch { width: 1.6rem; color: #fff; text-align: center; }

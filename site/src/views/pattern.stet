@@ -57,7 +57,7 @@ fn path_points(trail: [Setup], end: End) -> Text {
   points.join(" ")
 }
 
-pub view SearchPath(town: Str, trail: [Setup], end: End) {
+pub view SearchPath(town: Str, trail: [Setup], end: End, true_aim: Dish) {
   points = path_points(trail, end)
   start = trail[0].dish(end)
 
@@ -71,6 +71,7 @@ pub view SearchPath(town: Str, trail: [Setup], end: End) {
     <polyline class="outline" points={points}/>
     <polyline class="route" points={points}/>
     <circle class="start" cx={x_of(start.pan)} cy={y_of(start.tilt)} r="5"/>
+    <text class="label" x={x_of(true_aim.pan)} y={y_of(true_aim.tilt) - 30}>"main beam"</text>
     <Crosshair dish={trail[trail.size - 1].dish(end)}/>
   </svg>
 }

@@ -65,7 +65,7 @@ pub view Rooftops(job: Job, edit work: Attempt, on.climb_down) {
     >
       <button class="primary" on.click={on.climb_down()}>"Lock off and climb down"</button>
     </Banner>
-    <Scene job={job} setup={@work.setup()} shows_trees={false}/>
+    <Scene job={job} setup={@work.setup()} is_revealed={false}/>
     <div class="bench">
       for end in End.all {
         (town, dish) = (job.town(end), @work.setup().dish(end))

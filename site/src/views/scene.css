@@ -22,3 +22,5 @@ figcaption {
 .distance { fill: #f8dcc4; font-size: 12px; text-anchor: middle; }
 .room { fill: #fff3b0; fill-opacity: 0.42; stroke: #fffbe6; stroke-opacity: 0.85; }
 .sight { stroke: #17242c; stroke-width: 1.3; stroke-dasharray: 6 5; }
+.pinch path { fill: #a3260f; }
+.pinch text { fill: #fff; font-size: 13px; font-weight: 650; text-anchor: middle; }

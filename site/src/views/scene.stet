@@ -18,8 +18,8 @@ task follow_window {
 
 fn picture_width() -> F64 { F64(Window.size().0).clamp(600.0, 1300.0) }
 
-// The survey that the trainee is given leaves out the trees.
-pub view Scene(job: Job, setup: Setup, shows_trees: Bool) {
+// The survey that the trainee is given leaves out the trees, and what the ground costs.
+pub view Scene(job: Job, setup: Setup, is_revealed: Bool) {
   live frame = Frame(job.link.terrain, @width)
   terrain = job.link.terrain
 
@@ -32,14 +32,11 @@ pub view Scene(job: Job, setup: Setup, shows_trees: Bool) {
     <svg
       viewBox="0 0 {@width} {height}"
       role="img"
-      aria-label={describe(terrain, setup, shows_trees)}
+      aria-label={describe(terrain, setup, is_revealed)}
     >
       <Sky width={@width} height={height}/>
       <Altitudes frame={@frame} base={job.route.altitude}/>
-      for end in End.all {
-        <Site frame={@frame} terrain={terrain} setup={setup} end={end}/>
-      }
-      for post in terrain.posts if shows_trees and post.trees > 0 key post.station {
+      for post in terrain.posts if is_revealed and post.trees > 0 key post.station {
         foot = @frame.y(post.soil)
         <Tree x={@frame.x(post.station)} y={foot} height={foot - @frame.y(post.top())}/>
       }
@@ -48,12 +45,15 @@ pub view Scene(job: Job, setup: Setup, shows_trees: Bool) {
       for end in End.all {
         <Site frame={@frame} terrain={terrain} setup={setup} end={end}/>
       }
+      if is_revealed {
+        <Pinch frame={@frame} terrain={terrain} setup={setup}/>
+      }
     </svg>
   </figure>
 }
 
-fn describe(terrain: Terrain, setup: Setup, shows_trees: Bool) -> Text {
-  shown = if shows_trees { terrain } else { terrain.without_trees() }
+fn describe(terrain: Terrain, setup: Setup, is_revealed: Bool) -> Text {
+  shown = if is_revealed { terrain } else { terrain.without_trees() }
   is_clear = shown.loss(setup.near.mast, setup.far.mast) == 0
   "Terrain profile, on which the beam is {if is_clear { "clear" } else { "obstructed" }}"
 }
@@ -131,4 +131,18 @@ view Beam(frame: Frame, terrain: Terrain, setup: Setup) {
     x2={frame.x(spans)}
     y2={frame.y(line[spans])}
   />
+}
+
+// Points at the ground that costs the most signal, if any does.
+view Pinch(frame: Frame, terrain: Terrain, setup: Setup) {
+  (near, far) = (setup.near.mast, setup.far.mast)
+  worst = terrain.posts.max_by(post => terrain.loss_at(post, near, far)) else return
+  loss = terrain.loss(near, far)
+
+  if loss > 0 {
+    <g class="pinch" transform="translate({frame.point(worst.station, worst.top())})">
+      <path d="M0-3l-6-8h-54q-5 0-5-5v-13q0-5 5-5h120q5 0 5 5v13q0 5-5 5h-54Z"/>
+      <text y="-18">"{units.db(loss)} lost here"</text>
+    </g>
+  }
 }

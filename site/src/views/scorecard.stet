@@ -39,10 +39,10 @@ pub view Awards(job: Job, setup: Setup) {
   stars = verdict.stars(job.link, setup)
 
   <ul class="awards" aria-label="Stars">
-    <Award is_earned={stars.passed}>"Passed, within 3 dB"</Award>
-    <Award is_earned={stars.peaked}>"Peaked, within 1 dB"</Award>
+    <Award is_earned={stars.passed}>"Pass: within 3 dB of expected"</Award>
+    <Award is_earned={stars.peaked}>"Peak: within 1 dB of expected"</Award>
     <Award is_earned={stars.saved_mast}>
-      "Passed on {verdict.mast_budget(job.link)} m of mast or less (used {setup.total_mast()})"
+      "Pass on {verdict.mast_budget(job.link)} m of mast or less (used {setup.total_mast()})"
     </Award>
   </ul>
 }
