@@ -1,15 +1,18 @@
 // A trainer for aiming both ends of a rooftop radio link. The address names the job, so that a
 // whole class can be given the same one.
+import ./progress
 import ./rules/attempt { Attempt }
 import ./rules/job { Job, JobNumber }
 import ./rules/lessons { Lesson }
 import ./views/debrief { Debrief }
+import ./views/masthead { Masthead }
 import ./views/rooftops { Rooftops }
 
 view Trainer(lesson: Lesson = :first_signal, job: JobNumber = 1) at "/" {
   live current = Job(lesson, job)
 
   <title>"{lesson.title} · Aiming a Wireless Dish"</title>
+  <Masthead current={lesson}/>
   <Visit key="{lesson.name} {job}" job={@current}/>
 }
 
@@ -18,8 +21,13 @@ view Visit(job: Job) {
   var work = Attempt(job.start)
   var is_on_roof = true
 
+  fn climb_down() {
+    @is_on_roof = false
+    progress.record(job, @work.setup())
+  }
+
   if @is_on_roof {
-    <Rooftops job={job} work={edit @work} on.climb_down={@is_on_roof = false}/>
+    <Rooftops job={job} work={edit @work} on.climb_down={climb_down()}/>
   } else {
     <Debrief job={job} work={@work}/>
   }

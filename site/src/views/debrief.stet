@@ -1,4 +1,5 @@
 // The screen after the trainee climbs down, which shows all that was hidden from them.
+import ../progress
 import ../rules/attempt { Attempt }
 import ../rules/controls { End }
 import ../rules/job { Job, number_after }
@@ -63,6 +64,8 @@ view NextJobs(job: Job, passed: Bool) {
     "Another like this"
   </a>
   if next is some(lesson) {
-    <a class="button primary" href="?lesson={lesson.name}">"Next lesson"</a>
+    <a class="button primary" href="?lesson={lesson.name}&job={progress.book.next_job(lesson)}">
+      "Next lesson"
+    </a>
   }
 }

@@ -1,0 +1,37 @@
+// What a trainee has done in each lesson.
+import json { Json }
+import ./job { JobNumber, number_after }
+import ./lessons { Lesson }
+import ./verdict { StarCount }
+
+data Entry { stars: StarCount = 0, next_job: JobNumber = 1 }
+Entry is Json
+
+// The entries are keyed by their lessons' names.
+pub type Logbook { entries: Map<Text, Entry> = Map() }
+pub Logbook is Json
+
+pub fn Logbook.new() -> Logbook { Logbook {} }
+
+fn Logbook.entry(self, lesson: Lesson) -> Entry { @entries.get(lesson.name) else Entry {} }
+
+pub fn Logbook.stars(self, lesson: Lesson) -> StarCount { @entry(lesson).stars }
+pub fn Logbook.next_job(self, lesson: Lesson) -> JobNumber { @entry(lesson).next_job }
+
+pub fn Logbook.record(edit self, lesson: Lesson, number: JobNumber, stars: StarCount) {
+  // A worse job never costs a star.
+  claim @stars(lesson) == max(old @stars(lesson), stars)
+
+  @entries[lesson.name] = Entry {
+    stars: max(@stars(lesson), stars),
+    next_job: number_after(number),
+  }
+}
+
+test "each lesson keeps its best stars, and moves on from its latest job" {
+  var book = Logbook()
+  book.record(:ridge, 4, 2)
+  book.record(:ridge, 5, 0)
+  expect book.stars(:ridge) == 2 and book.next_job(:ridge) == 6
+  expect book.stars(:call_out) == 0 and book.next_job(:call_out) == 1
+}

@@ -1,0 +1,24 @@
+// The bar along the top, which lists the lessons and their stars.
+import icons { Icon }
+import ../progress
+import ../rules/lessons { Lesson }
+
+pub view Masthead(current: Lesson) {
+  <header class="masthead">
+    <span class="name"><Icon name={icons.satellite_dish}/>"Aiming a Wireless Dish"</span>
+    <nav aria-label="Lessons">
+      for lesson in Lesson.all {
+        stars = progress.book.stars(lesson)
+        <a
+          href="?lesson={lesson.name}&job={progress.book.next_job(lesson)}"
+          aria-current={if lesson == current { "page" }}
+        >
+          {lesson.title}
+          <span class="stars" class.won={stars > 0} role="img" aria-label="{stars} of 3 stars">
+            {"★".repeat(stars) + "☆".repeat(3 - stars)}
+          </span>
+        </a>
+      }
+    </nav>
+  </header>
+}

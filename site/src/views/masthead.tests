@@ -1,0 +1,29 @@
+import test_tabs { css, open_blank_tab, open_tab }
+import ./trainee { climb_down, mend_false_peak }
+
+with test_tabs
+
+test "stars reach other tabs, and outlast a reload and a worse job" {
+  set_time_limit(120s)
+  (tab, other) = (open_tab("/?lesson=false_peak"), open_tab("/?lesson=false_peak&job=8"))
+  mend_false_peak(tab)
+  climb_down(tab)
+  expect other.texts(css("nav .won")) == ["★★★"]
+  climb_down(other)
+  tab.reload()
+  expect tab.texts(css("nav .stars")) == ["☆☆☆", "★★★", "☆☆☆", "☆☆☆", "☆☆☆", "☆☆☆"]
+}
+
+test "a lesson's link leads to a fresh job" {
+  tab = open_tab("/?lesson=ridge&job=41")
+  climb_down(tab)
+  tab.click(css("nav a[aria-current]"))
+  expect tab.address() == "/?lesson=ridge&job=42" and tab.texts(css("h1")) == ["The ridge"]
+}
+
+test "a damaged logbook is treated as empty" {
+  tab = open_blank_tab()
+  tab.store(:local, "logbook", `{"entries":{"ridge":{"stars":7}}}`)
+  tab.visit("/")
+  expect tab.texts(css("nav .stars")) == List<Text>.filled(6, "☆☆☆")
+}
