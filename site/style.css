@@ -48,3 +48,6 @@ html, body { background: light-dark(#f7f1e7, #0f1216); }
 .panel.far { grid-area: far; --end: var(--far); }
 .panel header { display: flex; align-items: center; justify-content: space-between; gap: 8px; }
 .panel h2 { margin: 0; color: var(--end, inherit); font-size: 1rem; }
+
+/* A dish's map is a drawing, which may have its pattern behind it. */
+.map { position: relative; border-radius: 8px; background: var(--panel-well); overflow: hidden; }

@@ -21,15 +21,23 @@ view Visit(job: Job) {
   var work = Attempt(job.start)
   var is_on_roof = true
 
+  // Once the debrief has shown the answer, more work on the same job is only practice.
+  var is_practice = false
+
   fn climb_down() {
     @is_on_roof = false
-    progress.record(job, @work.setup())
+    if not @is_practice { progress.record(job, @work.setup()) }
+  }
+
+  fn climb_up() {
+    @is_on_roof = true
+    @is_practice = true
   }
 
   if @is_on_roof {
-    <Rooftops job={job} work={edit @work} on.climb_down={climb_down()}/>
+    <Rooftops job={job} work={edit @work} is_practice={@is_practice} on.climb_down={climb_down()}/>
   } else {
-    <Debrief job={job} work={@work}/>
+    <Debrief job={job} work={@work} is_practice={@is_practice} on.climb_up={climb_up()}/>
   }
 }
 

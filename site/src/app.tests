@@ -1,8 +1,37 @@
-import test_tabs { css, open_tab }
+import test_tabs { css, open_tab, wait }
+import ./views/trainee { climb_down, mend_false_peak }
 
 with test_tabs
 
 test "the address names the lesson" {
   expect open_tab("/").texts(css("h1")) == ["First signal"]
   expect open_tab("/?lesson=ridge&job=7").texts(css("h1")) == ["The ridge"]
+}
+
+test "climbing back up shows the patterns, and earns no stars" {
+  tab = open_tab("/?lesson=false_peak")
+  expect tab.count(css("canvas")) == 0
+  climb_down(tab)
+  tab.click("Climb back up")
+  expect tab.count(css("canvas")) == 2
+  mend_false_peak(tab)
+  climb_down(tab)
+  expect tab.texts(css("h1")) == ["Safi! The link passes"]
+  expect tab.texts(css("nav [aria-current] .stars")) == ["☆☆☆"]
+}
+
+test "a double click on climbing down doesn't skip the debrief" {
+  tab = open_tab("/")
+  tab.point_at("Lock off and climb down", each(5.0, 120.0), 15.0)
+  tab.double_click("Lock off and climb down")
+  expect tab.texts(css("h1")) == ["Aim limited this link"]
+}
+
+test "climbing down in the middle of a swing locks the dish where it is" {
+  tab = open_tab("/")
+  tab.click(css(".near .slate"))
+  wait(120ms)
+  climb_down(tab)
+  wait(1s)
+  expect tab.texts(css(".position")) == ["Step 3 of 3"]
 }

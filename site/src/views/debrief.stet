@@ -10,7 +10,7 @@ import ./replay { Replay }
 import ./scene { Scene }
 import ./scorecard { Awards, Budget }
 
-pub view Debrief(job: Job, work: Attempt) {
+pub view Debrief(job: Job, work: Attempt, is_practice: Bool, on.climb_up) {
   // The verdict is on the final setup, while the pictures and figures follow the replay.
   var step = work.steps()
   live shown = work.trail[@step]
@@ -20,9 +20,18 @@ pub view Debrief(job: Job, work: Attempt) {
   <main class="workbench" class.passed={passed} class.failed={not passed} tabindex="-1" autofocus>
     <Banner
       title={report.headline(job, final)}
-      note="{job.lesson.title}, job {job.number}"
+      note={
+        if is_practice {
+          "Practice, so the stars aren't kept"
+        } else {
+          "{job.lesson.title}, job {job.number}"
+        }
+      }
       text={report.explanation(job, work.trail)}
     >
+      <button on.click={if event.click_count < 2 { on.climb_up() }}>
+        "Climb back up"
+      </button>
       <NextJobs job={job} passed={passed}/>
     </Banner>
     <Scene job={job} setup={@shown} is_revealed={true}/>
@@ -38,14 +47,15 @@ pub view Debrief(job: Job, work: Attempt) {
             <h2>"{job.town(end)} dish"</h2>
             <span class="finding">{report.finding(job.link, @shown, end)}</span>
           </header>
-          <Pattern true_aim={job.link.known.dish(end)}>
+          <div class="map">
+            <Pattern true_aim={job.link.known.dish(end)}/>
             <SearchPath
               town={job.town(end)}
               trail={work.trail[..@step + 1]}
               end={end}
               true_aim={job.link.known.dish(end)}
             />
-          </Pattern>
+          </div>
           <Legend/>
         </section>
       }

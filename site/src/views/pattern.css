@@ -1,4 +1,3 @@
-.pattern { position: relative; border-radius: 8px; overflow: hidden; }
 canvas { position: absolute; inset: 0; width: 100%; height: 100%; }
 .search { position: relative; display: block; width: 100%; }
 

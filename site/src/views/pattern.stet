@@ -33,17 +33,13 @@ fn paint(canvas: HTMLCanvasElement, true_aim: Dish) {
   pen.put_image_data(ImageData(Uint8ClampedArray(pixels(true_aim)), columns), 0, 0)
 }
 
-// The children are drawn over the pattern.
-pub view Pattern(true_aim: Dish, children: view()) {
-  <div class="pattern">
-    <canvas
-      width={columns}
-      height={rows}
-      aria-hidden="true"
-      on.mount={paint(element, true_aim)}
-    ></canvas>
-    children()
-  </div>
+pub view Pattern(true_aim: Dish) {
+  <canvas
+    width={columns}
+    height={rows}
+    aria-hidden="true"
+    on.mount={paint(element, true_aim)}
+  ></canvas>
 }
 
 // Steps that moved the other dish, or a mast, leave this one's aim where it was.

@@ -7,6 +7,7 @@ import ../rules/meter { Meter, reading }
 import ../rules/units { dbm }
 import ./banner { Banner }
 import ./gauge { Gauge }
+import ./pattern { Pattern }
 import ./roof { Roof }
 import ./scene { Scene }
 import ./slate { Slate }
@@ -14,7 +15,10 @@ import ./slate { Slate }
 const reading_interval = 100ms
 const swing_interval = 50ms
 
-pub view Rooftops(job: Job, edit work: Attempt, on.climb_down) {
+const practice_briefing: Text = "This is practice, with the patterns showing, and earns no stars. "
+  + "Swing through the rings, and see how the meter rises and dips on the way to the main beam."
+
+pub view Rooftops(job: Job, edit work: Attempt, is_practice: Bool, on.climb_down) {
   var signal_meter = Meter(@work.setup(), reading(job, @work.setup(), 0))
   var chalks = [Chalk(), Chalk()]
 
@@ -57,11 +61,11 @@ pub view Rooftops(job: Job, edit work: Attempt, on.climb_down) {
     }
   }
 
-  <main class="workbench">
+  <main class="workbench" tabindex="-1" autofocus>
     <Banner
       title={job.lesson.title}
       note="Job {job.number} · Expect {dbm(job.link.expected)} · Passes at {dbm(job.link.pass_mark())}"
-      text={job.lesson.briefing()}
+      text={if is_practice { practice_briefing } else { job.lesson.briefing() }}
     >
       <button class="primary" on.click={on.climb_down()}>"Lock off and climb down"</button>
     </Banner>
@@ -70,12 +74,15 @@ pub view Rooftops(job: Job, edit work: Attempt, on.climb_down) {
       for end in End.all {
         (town, dish) = (job.town(end), @work.setup().dish(end))
         <Roof end={end} town={town} dish={dish} on.move={nudge(end, value)}>
-          <Slate
-            town={town}
-            dish={dish}
-            chalk={@chalks[Int(end)]}
-            on.aim={@swing = value.map(goal => (end, goal))}
-          />
+          <div class="map">
+            if is_practice { <Pattern true_aim={job.link.known.dish(end)}/> }
+            <Slate
+              town={town}
+              dish={dish}
+              chalk={@chalks[Int(end)]}
+              on.aim={@swing = value.map(goal => (end, goal))}
+            />
+          </div>
         </Roof>
       }
       <section class="panel middle" aria-label="Signal meter">

@@ -1,12 +1,20 @@
 .slate {
+  position: relative;
   display: block;
   width: 100%;
-  border-radius: 8px;
-  background: var(--panel-well);
   cursor: crosshair;
   touch-action: none;
   user-select: none;
 }
 
+.mark { stroke: var(--panel-well); stroke-width: 0.8; }
 .best { fill: none; stroke: #fff; stroke-width: 1.5; stroke-dasharray: 3 2; }
-.prompt { fill: var(--panel-muted); font-size: 15px; text-anchor: middle; }
+
+.prompt {
+  fill: var(--panel-text);
+  stroke: var(--panel-well);
+  stroke-width: 3;
+  paint-order: stroke;
+  font-size: 15px;
+  text-anchor: middle;
+}
