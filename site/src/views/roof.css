@@ -28,3 +28,10 @@ button:hover:enabled { background: #4a5967; }
 @container (width < 400px) {
   .control { grid-template: "setting setting" "less more" / 1fr 1fr; gap: 0 3px; }
 }
+
+.key-hint { color: var(--panel-muted); font-size: 0.78rem; }
+.key-hint.active { color: var(--end); }
+
+@media (pointer: coarse) {
+  .key-hint { display: none; }
+}

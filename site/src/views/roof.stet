@@ -12,9 +12,14 @@ pub table move_name(move: Move) -> Str {
   :lower => "Lower the mast"
 }
 
-pub view Roof(end: End, town: Str, dish: Dish, children: view(), on.move: Move) {
+pub view Roof(end: End, town: Str, dish: Dish, has_keys: Bool, children: view(), on.move: Move) {
   <section class="panel {end.name}" aria-label="{town} roof">
-    <header><h2>"{town} dish"</h2></header>
+    <header>
+      <h2>"{town} dish"</h2>
+      <span class="key-hint" class.active={has_keys}>
+        if has_keys { "Arrow keys work here" } else { "Press {Int(end) + 1} to use the arrow keys" }
+      </span>
+    </header>
     children()
     <div class="controls">
       <Control label="Sweep" setting={units.degrees(dish.pan)}>

@@ -1,4 +1,5 @@
 // The screen where the trainee works, with both roofs and the meter.
+import widgets/shortcuts
 import ../rules/attempt { Attempt }
 import ../rules/chalk { Chalk }
 import ../rules/controls { Dish, End, Move }
@@ -7,6 +8,7 @@ import ../rules/meter { Meter, reading }
 import ../rules/units { dbm }
 import ./banner { Banner }
 import ./gauge { Gauge }
+import ./keys
 import ./pattern { Pattern }
 import ./roof { Roof }
 import ./scene { Scene }
@@ -21,6 +23,8 @@ const practice_briefing: Text = "This is practice, with the patterns showing, an
 pub view Rooftops(job: Job, edit work: Attempt, is_practice: Bool, on.climb_down) {
   var signal_meter = Meter(@work.setup(), reading(job, @work.setup(), 0))
   var chalks = [Chalk(), Chalk()]
+  var keyboard = shortcuts.Listener()
+  var active = End.near
 
   // A dish that's been sent somewhere by the pointer gets there a step at a time.
   var swing: (End, Dish)? = none
@@ -33,6 +37,7 @@ pub view Rooftops(job: Job, edit work: Attempt, is_practice: Bool, on.climb_down
   }
 
   fn step(end: End, move: Move) {
+    @active = end
     @work.step(end, move)
     take_reading()
     @chalks[Int(end)].mark(@work.setup(), end, @signal_meter.latest())
@@ -41,6 +46,14 @@ pub view Rooftops(job: Job, edit work: Attempt, is_practice: Bool, on.climb_down
   fn nudge(end: End, move: Move) {
     @swing = none
     step(end, move)
+  }
+
+  fn press(event: KeyEvent) {
+    pressed = @keyboard.press(event, keys.commands) else return
+    match pressed {
+      :go_to(end) => @active = end
+      :nudge(move) => nudge(@active, move)
+    }
   }
 
   task swing_dish {
@@ -61,7 +74,7 @@ pub view Rooftops(job: Job, edit work: Attempt, is_practice: Bool, on.climb_down
     }
   }
 
-  <main class="workbench" tabindex="-1" autofocus>
+  <main class="workbench" tabindex="-1" autofocus on.keydown={press(event)}>
     <Banner
       title={job.lesson.title}
       note="Job {job.number} · Expect {dbm(job.link.expected)} · Passes at {dbm(job.link.pass_mark())}"
@@ -73,7 +86,13 @@ pub view Rooftops(job: Job, edit work: Attempt, is_practice: Bool, on.climb_down
     <div class="bench">
       for end in End.all {
         (town, dish) = (job.town(end), @work.setup().dish(end))
-        <Roof end={end} town={town} dish={dish} on.move={nudge(end, value)}>
+        <Roof
+          end={end}
+          town={town}
+          dish={dish}
+          has_keys={@active == end}
+          on.move={nudge(end, value)}
+        >
           <div class="map">
             if is_practice { <Pattern true_aim={job.link.known.dish(end)}/> }
             <Slate
