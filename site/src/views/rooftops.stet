@@ -7,6 +7,7 @@ import ../rules/job { Job }
 import ../rules/meter { Meter, reading }
 import ../rules/units { dbm }
 import ./banner { Banner }
+import ./field_card { FieldCardButton }
 import ./gauge { Gauge }
 import ./keys
 import ./pattern { Pattern }
@@ -80,7 +81,10 @@ pub view Rooftops(job: Job, edit work: Attempt, is_practice: Bool, on.climb_down
       note="Job {job.number} · Expect {dbm(job.link.expected)} · Passes at {dbm(job.link.pass_mark())}"
       text={if is_practice { practice_briefing } else { job.lesson.briefing() }}
     >
-      <button class="primary" on.click={on.climb_down()}>"Lock off and climb down"</button>
+      <FieldCardButton/>
+      <button class="primary" on.click={if event.click_count < 2 { on.climb_down() }}>
+        "Lock off and climb down"
+      </button>
     </Banner>
     <Scene job={job} setup={@work.setup()} is_revealed={false}/>
     <div class="bench">
