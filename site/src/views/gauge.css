@@ -1,4 +1,4 @@
-svg { display: block; width: 100%; border-radius: 8px; }
+.dial, .chart { display: block; width: 100%; border-radius: 8px; }
 
 .dial { background: radial-gradient(120% 140% at 50% 100%, #fff6d8, #ecd9a8); }
 .dial text { fill: #3b3326; font-size: 10.5px; text-anchor: middle; }
@@ -7,11 +7,14 @@ svg { display: block; width: 100%; border-radius: 8px; }
 .peak { fill: #3b3326; }
 .needle { fill: #c8321c; transition: rotate 110ms linear; }
 
-.readout { display: flex; align-items: center; justify-content: space-between; }
+.readout { display: flex; align-items: center; gap: 10px; }
 .readout p { margin: 0; }
-.reading { color: var(--signal); font: 650 1.6rem/1.1 ui-monospace, monospace; white-space: nowrap; }
+.reading { flex: 1; color: var(--signal); font: 650 1.6rem/1.1 ui-monospace, monospace; white-space: nowrap; }
 
-.lamp { color: var(--panel-muted); font-size: 0.85rem; }
+button { width: 34px; padding: 0; border: 0; background: var(--panel-line); color: var(--panel-text); }
+button[aria-pressed="true"] { background: var(--signal); color: var(--panel-well); }
+
+.lamp { white-space: nowrap; color: var(--panel-muted); font-size: 0.85rem; }
 .lamp::before { content: "● "; }
 .steady { color: var(--good); }
 .jittery { color: var(--signal); }

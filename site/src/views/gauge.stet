@@ -1,4 +1,6 @@
 // The signal meter: a needle, its figures, and a chart of the latest readings.
+import icons { Icon }
+import ../beeper
 import ../rules/link { Link }
 import ../rules/meter { Meter, memory }
 import ../rules/units
@@ -14,6 +16,13 @@ const chart_width = 300.0
 const chart_height = 76.0
 
 pub view Gauge(meter: Meter, link: Link) {
+  task sound_beeper {
+    run while beeper.is_on
+    restart on meter.readings
+
+    beeper.beep(link.expected - meter.latest())
+  }
+
   <Dial reading={meter.latest()} peak={meter.peak} link={link}/>
   <div class="readout">
     <p class="reading">{units.dbm(meter.latest())}</p>
@@ -22,6 +31,14 @@ pub view Gauge(meter: Meter, link: Link) {
       some(true) => <p class="lamp steady">"Steady"</p>
       some(false) => <p class="lamp jittery">"Jittery"</p>
     }
+    <button
+      aria-label="Beeper"
+      title="Beeper"
+      aria-pressed={beeper.is_on}
+      on.click={beeper.toggle()}
+    >
+      <Icon name={if beeper.is_on { icons.volume_2 } else { icons.volume_x }}/>
+    </button>
   </div>
   <Chart readings={meter.readings} expected={link.expected}/>
   <dl class="figures">

@@ -22,3 +22,12 @@ test "on the false peak the meter jitters a little, and calls itself steady" wit
   expect tab.texts(css(".goal dd")) == ["−46.0"]
   expect 2 <= seen.size <= 7 and seen.has("−57.0 dBm")
 }
+
+test "the beeper starts off, and stays on from one job to the next" with test_tabs {
+  tab = open_tab("/")
+  expect tab.attribute("Beeper", "aria-pressed") == "false"
+  tab.click("Beeper")
+  wait(500ms)
+  tab.click(css("nav a:last-child"))
+  expect tab.attribute("Beeper", "aria-pressed") == "true"
+}
