@@ -33,6 +33,7 @@ html, body { background: light-dark(#f7f1e7, #0f1216); }
 }
 
 .panel {
+  container-type: inline-size;
   display: flex;
   flex-direction: column;
   justify-content: space-between;
@@ -46,8 +47,23 @@ html, body { background: light-dark(#f7f1e7, #0f1216); }
 .panel.middle { grid-area: middle; }
 .panel.near { grid-area: near; --end: var(--near); }
 .panel.far { grid-area: far; --end: var(--far); }
-.panel header { display: flex; align-items: center; justify-content: space-between; gap: 8px; }
+.panel header { display: flex; flex-wrap: wrap; align-items: center; justify-content: space-between; gap: 0 8px; }
 .panel h2 { margin: 0; color: var(--end, inherit); font-size: 1rem; }
 
 /* A dish's map is a drawing, which may have its pattern behind it. */
 .map { position: relative; border-radius: 8px; background: var(--panel-well); overflow: hidden; }
+
+@media (width < 960px) {
+  .bench { grid-template-columns: minmax(0, 1fr) 250px minmax(0, 1fr); gap: 8px; }
+}
+
+@media (740px <= width < 960px) and (orientation: portrait) {
+  .bench { grid-template: "near far" "middle middle" / minmax(0, 1fr) minmax(0, 1fr); }
+  .panel.middle { justify-self: center; width: 360px; }
+}
+
+/* On a phone the meter stays between the roofs, so that it's in sight from either. */
+@media (width < 740px) {
+  .workbench { padding-inline: 10px; }
+  .bench { grid-template: "near" "middle" "far" / minmax(0, 1fr); }
+}

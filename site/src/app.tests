@@ -35,3 +35,12 @@ test "climbing down in the middle of a swing locks the dish where it is" {
   wait(1s)
   expect tab.texts(css(".position")) == ["Step 3 of 3"]
 }
+
+test "both screens fit a phone and a tablet" {
+  set_time_limit(120s)
+  tab = open_tab("/?lesson=old_survey")
+  tab.resize(each(340, 768), 800)
+  expect not tab.overflows_horizontally(css("html"))
+  climb_down(tab)
+  expect not tab.overflows_horizontally(css("html"))
+}

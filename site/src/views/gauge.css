@@ -9,7 +9,7 @@
 
 .readout { display: flex; align-items: center; gap: 10px; }
 .readout p { margin: 0; }
-.reading { flex: 1; color: var(--signal); font: 650 1.6rem/1.1 ui-monospace, monospace; white-space: nowrap; }
+.reading { flex: 1; color: var(--signal); font: 650 1.5rem/1.1 ui-monospace, monospace; white-space: nowrap; }
 
 button { width: 34px; padding: 0; border: 0; background: var(--panel-line); color: var(--panel-text); }
 button[aria-pressed="true"] { background: var(--signal); color: var(--panel-well); }
@@ -22,9 +22,18 @@ button[aria-pressed="true"] { background: var(--signal); color: var(--panel-well
 .chart { background: var(--panel-well); }
 .chart text { fill: var(--panel-muted); font-size: 10px; }
 .target { stroke: var(--good); stroke-dasharray: 4 3; }
+.floor { stroke: var(--panel-line); }
 .trace { fill: none; stroke: var(--signal); stroke-width: 1.5; stroke-linejoin: round; }
 
 .figures { display: grid; grid-template-columns: repeat(3, 1fr); gap: 0; margin: 0; text-align: center; }
 dt { color: var(--panel-muted); font-size: 0.75rem; }
 dd { margin: 0; font: 600 1rem ui-monospace, monospace; }
 .goal dd { color: var(--good); }
+
+@container (width < 290px) {
+  .reading { font-size: 1.05rem; }
+}
+
+@media (width < 740px) {
+  .chart { display: none; }
+}

@@ -13,7 +13,7 @@ const dial_radius = 150.0
 const swing = 52.0
 
 const chart_width = 300.0
-const chart_height = 76.0
+const chart_height = 100.0
 
 pub view Gauge(meter: Meter, link: Link) {
   task sound_beeper {
@@ -86,7 +86,7 @@ fn chart_depth(readings: [Int], expected: Int) -> Int {
 }
 
 fn chart_y(shortfall: Int, depth: Int) -> F64 {
-  (16.0 + F64(shortfall) / F64(depth) * (chart_height - 20.0)).round_to(1)
+  (16.0 + F64(shortfall) / F64(depth) * (chart_height - 32.0)).round_to(1)
 }
 
 fn chart_points(readings: [Int], expected: Int) -> Text {
@@ -102,7 +102,7 @@ fn chart_points(readings: [Int], expected: Int) -> Text {
 
 view Chart(readings: [Int], expected: Int) {
   depth = chart_depth(readings, expected)
-  target = chart_y(0, depth)
+  (target, floor) = (chart_y(0, depth), chart_y(depth, depth))
 
   <svg
     class="chart"
@@ -111,6 +111,7 @@ view Chart(readings: [Int], expected: Int) {
     aria-label="The latest readings"
   >
     <line class="target" x2={chart_width} y1={target} y2={target}/>
+    <line class="floor" x2={chart_width} y1={floor} y2={floor}/>
     <text x="5" y="12">"expected"</text>
     <text x="5" y={chart_height - 4.0}>"{depth / 10} dB short"</text>
     <polyline class="trace" points={chart_points(readings, expected)}/>

@@ -5,8 +5,8 @@ test "the needle is upright at the middle of its scale, and rests on its pin bel
 }
 
 test "the chart has the newest reading at the right, and scales to the weakest" {
-  expect chart_points([-550, -475, -400], -400) == "296,72 298,44 300,16"
-  expect chart_points([-700, -550], -400) == "298,72 300,44"
+  expect chart_points([-550, -475, -400], -400) == "296,84 298,50 300,16"
+  expect chart_points([-700, -550], -400) == "298,84 300,50"
 }
 
 test "on the false peak the meter jitters a little, and calls itself steady" with test_tabs {

@@ -11,7 +11,7 @@
 .name { display: flex; align-items: center; gap: 8px; padding: 12px 0; font-weight: 700; white-space: nowrap; }
 .name :global(svg) { width: 22px; height: 22px; color: var(--signal); }
 
-nav { display: flex; flex-wrap: nowrap; gap: 0; overflow-x: auto; }
+nav { display: flex; flex-wrap: nowrap; gap: 0; }
 
 nav a {
   display: grid;
@@ -34,5 +34,11 @@ nav a[aria-current] { border-color: var(--signal); background: var(--panel-well)
 
 @media (width < 1120px) {
   .masthead { flex-wrap: wrap; }
-  nav { order: 1; flex: 1 0 100%; }
+  nav { display: grid; flex: 1 0 100%; grid-template-columns: repeat(6, 1fr); }
+  nav a { padding-inline: 2px; }
+}
+
+@media (width < 740px) {
+  .masthead { padding-inline: 10px; }
+  nav { grid-template-columns: repeat(3, 1fr); font-size: 0.8rem; }
 }

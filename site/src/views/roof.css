@@ -1,4 +1,3 @@
-section { container-type: inline-size; }
 .controls { display: grid; grid-template-columns: repeat(3, 1fr); gap: 8px; }
 
 .control {
@@ -27,6 +26,7 @@ button:hover:enabled { background: #4a5967; }
 
 @container (width < 400px) {
   .control { grid-template: "setting setting" "less more" / 1fr 1fr; gap: 0 3px; }
+  button { min-width: 0; }
 }
 
 .key-hint { color: var(--panel-muted); font-size: 0.78rem; }

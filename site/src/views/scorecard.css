@@ -14,3 +14,7 @@ li { margin: 0; }
 .awards li { display: flex; align-items: center; gap: 7px; color: var(--panel-muted); }
 .awards .earned { color: var(--signal); }
 .earned :global(svg) { fill: currentColor; }
+
+@container (width < 290px) {
+  .outcome strong { font-size: 1.15rem; }
+}
