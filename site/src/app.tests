@@ -8,6 +8,22 @@ test "the address names the lesson" {
   expect open_tab("/?lesson=ridge&job=7").texts(css("h1")) == ["The ridge"]
 }
 
+test "the first lesson says which dish is the trainee's" {
+  expect open_tab("/").has_text(css(".story"), "aimed the Tigoni dish, so Limuru is yours.")
+}
+
+test "an address that makes no sense leads to the first job" {
+  expect open_tab("/?lesson=roof&job=0").has_text(css(".title"), "Job 1 ·")
+  tab = open_tab("/nowhere")
+  tab.click("Start with the first lesson")
+  expect tab.texts(css("h1")) == ["First signal"]
+}
+
+test "pressing things at random breaks nothing" {
+  set_time_limit(120s)
+  open_tab("/?lesson=call_out").run_random_steps(40)
+}
+
 test "climbing back up shows the patterns, and earns no stars" {
   tab = open_tab("/?lesson=false_peak")
   expect tab.count(css("canvas")) == 0

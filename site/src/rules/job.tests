@@ -60,3 +60,26 @@ test "every job that has a number can be made, and needs work" {
     expect job.link.passes(job.link.known) and not job.link.passes(job.start)
   }
 }
+
+// Runs one control from stop to stop, and ends midway between its strongest readings.
+fn peak_along(link: Link, from: Setup, back: controls.Move, forth: controls.Move) -> Setup {
+  var setup = from
+  while setup.after(:near, back) != setup { setup = setup.after(:near, back) }
+  var line: List<Setup> = [setup]
+  while setup.after(:near, forth) != setup {
+    setup = setup.after(:near, forth)
+    line.push(setup)
+  }
+
+  signals = line.map(tried => link.signal(tried))
+  best = signals.max()
+  first = signals.find_where(signal => signal == best) else panic("the line is empty")
+  last = signals.find_last_where(signal => signal == best) else first
+  line[(first + last) / 2]
+}
+
+test "the method in the first briefing finds the main beam" (number: JobNumber) {
+  job = Job(:first_signal, number)
+  swept = peak_along(job.link, job.start, :left, :right)
+  expect peak_along(job.link, swept, :down, :up) == job.link.known
+}

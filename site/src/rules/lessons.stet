@@ -1,4 +1,5 @@
 // The course: six kinds of job, each of which adds one difficulty.
+import ./places { Route }
 
 // `wind` runs from 0, a still day, to 3.
 pub table Lesson | title: Str       | wind: Int {
@@ -12,26 +13,34 @@ pub table Lesson | title: Str       | wind: Int {
 
 pub fn Lesson.next(self) -> Lesson? { Lesson.all.get(Int(self) + 1) }
 
-pub fn Lesson.briefing(self) -> Text {
-  match self {
-    :first_signal =>
-      "Wanjiru has aimed the right-hand dish, so the left one is yours. Sweep it from stop "
-        + "to stop, go back to the strongest reading, then do the same with tilt. Repeat until the "
-        + "needle is in the green."
-    :false_peak =>
-      "Yesterday's crew swear this link is peaked: the reading is steady, and every nudge "
-        + "makes it worse. The customer says it crawls. Compare it with the expected signal, and decide."
-    :both_ends =>
-      "A new install, and neither dish has been aimed. Get the best you can from one roof, "
-        + "then cross to the other. Only move one dish at a time."
-    :ridge =>
-      "Both dishes are nearly right, yet the signal is poor. Look at the profile before you "
-        + "reach for a spanner: the whole pale band has to clear the ground. Steel costs money."
-    :old_survey =>
-      "The profile looks clear, but it was surveyed nine years ago, and blue gums grow fast. "
-        + "Test each suspect by itself. There may be more than one."
-    :call_out =>
-      "A storm came through last night, and it's still blowing. Nobody knows what's wrong. "
-        + "Trust the meter's average, and not its peak."
+pub fn Lesson.briefing(self, route: Route) -> Text {
+  words: Text = match self {
+    :first_signal => """
+      Wanjiru has aimed the {route.far} dish, so {route.near} is yours. Sweep it from side to side
+      and return to the strongest reading, or stop midway if two peaks tie. Do the same up and down,
+      until the needle is in the green.
+      """
+    :false_peak => """
+      Yesterday's crew swear this link is peaked: the reading is steady, and every nudge makes it
+      worse. The customer says it crawls. Compare it with the expected signal, and decide.
+      """
+    :both_ends => """
+      A new install, and neither dish has been aimed. Get the best you can from one roof, then
+      cross to the other. Only move one dish at a time.
+      """
+    :ridge => """
+      Both dishes are nearly right, yet the signal is poor. Look at the profile: the whole pale
+      band has to clear the ground. Steel costs money, so use no more mast than you need.
+      """
+    :old_survey => """
+      The profile looks clear, but it was surveyed nine years ago, and blue gums grow fast. Test
+      each suspect by itself. There may be more than one.
+      """
+    :call_out => """
+      A storm came through last night, and it's still blowing. Nobody knows what's wrong, or how
+      old the survey is. Trust the meter's average, and not its peak.
+      """
   }
+
+  words.replace("\n", " ")
 }

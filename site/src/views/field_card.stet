@@ -24,7 +24,7 @@ view FieldCard(on.close) {
     <Sweep/>
     <p>
       <strong>"A peak isn't proof. "</strong>
-      "A side lobe is as steady as the main beam, and it too falls away whichever way you turn. "
+      "A side lobe can be as steady as the main beam, and it too falls away whichever way you turn. "
       "Only the number gives it away."
     </p>
     <ol>
@@ -37,7 +37,8 @@ view FieldCard(on.close) {
       </Rule>
       <Rule title="Peak both ends,">"one at a time. Neither dish can make up for the other."</Rule>
       <Rule title="Still short? Raise a mast.">
-        "If the signal climbs, the ground is in the way. Stop when it stops climbing."
+        "If the signal climbs, the ground is in the way. "
+        "The mast that's nearer the ridge does more good. Stop when the signal stops climbing."
       </Rule>
     </ol>
     <details>
@@ -79,8 +80,8 @@ view Sweep() {
     />
     <polyline class="sweep" points={sweep_points()}/>
     <text y="17">"Main beam"</text>
-    <text x="-100" y="60">"Side lobe, 5° away"</text>
-    <text x="104" y="60">"About 11 dB weaker"</text>
+    <text x="-116" y="60">"Side lobe, 5° away"</text>
+    <text x="120" y="60">"About 11 dB weaker"</text>
     <text class="pass-label" x="-222" y="21">"Passes"</text>
   </svg>
 }

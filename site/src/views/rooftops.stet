@@ -79,7 +79,7 @@ pub view Rooftops(job: Job, edit work: Attempt, is_practice: Bool, on.climb_down
     <Banner
       title={job.lesson.title}
       note="Job {job.number} · Expect {dbm(job.link.expected)} · Passes at {dbm(job.link.pass_mark())}"
-      text={if is_practice { practice_briefing } else { job.lesson.briefing() }}
+      text={if is_practice { practice_briefing } else { job.lesson.briefing(job.route) }}
     >
       <FieldCardButton/>
       <button class="primary" on.click={if event.click_count < 2 { on.climb_down() }}>

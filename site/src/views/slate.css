@@ -18,3 +18,5 @@
   font-size: 15px;
   text-anchor: middle;
 }
+
+.prompt.small { fill: var(--panel-muted); font-size: 13px; }

@@ -52,5 +52,6 @@ view Marks(chalk: Chalk) {
     <circle class="best" cx={x_of(best.pan)} cy={y_of(best.tilt)} r="8"/>
   } else {
     <text class="prompt" y="-116">"Drag here to swing the dish"</text>
+    <text class="prompt small" y="120">"Each step leaves a chalk mark. Brighter is stronger."</text>
   }
 }
