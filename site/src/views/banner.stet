@@ -7,7 +7,11 @@ pub view Banner(title: Str, note: Str, text: Str, children: view()) {
       <p class="story">{text}</p>
     </div>
     // The second half of a double click lands on the next screen's buttons, and mustn't leave it.
-    <div class="actions" on.click={if event.click_count > 1 { event.prevent_default() }}>
+    <div
+      class="actions"
+      role="presentation"
+      on.click={if event.click_count > 1 { event.prevent_default() }}
+    >
       children()
     </div>
   </header>
