@@ -11,6 +11,12 @@ pub proof fn each_dish_always_counts(link: Link, before: Setup, turned: Setup, e
     == link.offset(before, end).loss() - link.offset(turned, end).loss()
 }
 
+// So even one step from the true aim weakens the signal. No floor or ceiling hides it.
+pub proof fn any_error_costs_signal(link: Link, setup: Setup, end: End) {
+  claim (link.offset(setup, end).loss() > 0)
+    == (setup.dish(end) != link.with_true_aim(setup).dish(end))
+}
+
 // It always depends on the ground too, however the dishes are aimed.
 pub proof fn the_ground_always_counts(link: Link, setup: Setup) {
   claim link.signal(link.with_known_masts(setup)) - link.signal(setup)
