@@ -1,4 +1,5 @@
 import test_tabs { css, open_tab, wait }
+import ./trainee { click_times, mend_false_peak }
 
 test "the needle is upright at the middle of its scale, and rests on its pin below it" {
   expect [-700, -300, -1100, -1400].map(angle_of) == [0.0, 52.0, -52.0, -52.0]
@@ -30,4 +31,16 @@ test "the beeper starts off, and stays on from one job to the next" with test_ta
   wait(500ms)
   tab.click(css("nav a:last-child"))
   expect tab.attribute("Beeper", "aria-pressed") == "true"
+}
+
+test "the needle follows the signal down, while the peak stays where it was" with test_tabs {
+  tab = open_tab("/?lesson=false_peak")
+  mend_false_peak(tab)
+  click_times(tab, "Tilt down at Kiserian", 7)
+  expect ["−46.2", "−46.1", "−46.0", "−45.9", "−45.8"].has(tab.texts(css(".figures dd"))[1])
+
+  // The null is at -67 dBm, which is 3 dB past upright, and the dial has 1.3° to a decibel.
+  style = tab.attribute(css(".needle"), "style") else ""
+  angle = style.cut_text("deg").0.cut(':').1?.trim().to_float() else 0.0
+  expect angle.is_near(3.9, 0.41)
 }

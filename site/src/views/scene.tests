@@ -1,4 +1,4 @@
-import test_tabs { css, open_tab }
+import test_tabs { BrowserTab, css, open_tab }
 
 with test_tabs
 
@@ -13,7 +13,7 @@ test "the profile shows a bare ridge in the way, but not a wooded one" {
   expect tab.count(css(".tree")) == 0
 }
 
-fn number(tab: test_tabs.BrowserTab, selector: Str, name: Str) -> F64 {
+fn number(tab: BrowserTab, selector: Str, name: Str) -> F64 {
   tab.attribute(css(selector), name)?.to_float() else panic("{name} isn't a number")
 }
 
@@ -25,4 +25,28 @@ test "raising a mast lifts its own end of the line of sight" {
   expect number(tab, ".sight", "y1") == near
   expect number(tab, ".sight", "y2").is_near(far - one_metre, 0.2) and one_metre > 2.0
   expect number(tab, ".site-far .mast", "y2") == number(tab, ".sight", "y2")
+}
+
+fn heights(tab: BrowserTab, selector: Str) -> List<F64> {
+  points = tab.attribute(css(selector), "points") else ""
+  points.split(' ').list().map(point => point.cut(',').1?.to_float() else panic("no y"))
+}
+
+// Returns the least gap on the picture between the pale band and the ground under it. The ground's
+// outline begins with two corners, and the band's lower edge runs backward from its last point.
+fn drawn_gap(tab: BrowserTab) -> F64 {
+  (earth, band) = (heights(tab, ".earth"), heights(tab, ".room").reversed())
+  List.filled_by(81, station => earth[station + 2] - band[station]).min() else 0.0
+}
+
+test "the drawn band cuts the ridge, and just touches it once the masts are high enough" {
+  tab = open_tab("/?lesson=ridge")
+  expect drawn_gap(tab) < -10.0
+  for _ in 0..6 { tab.click("Raise the mast at Machakos") }
+  for _ in 0..8 { tab.click("Raise the mast at Mumbuni") }
+  expect drawn_gap(tab) == 0.0
+}
+
+test "the old survey's outline doesn't give the trees away" {
+  expect drawn_gap(open_tab("/?lesson=old_survey")) > 0.0
 }
