@@ -6,13 +6,6 @@ pub view Banner(title: Str, note: Str, text: Str, children: view()) {
       <div class="title"><h1>{title}</h1><span class="note">{note}</span></div>
       <p class="story">{text}</p>
     </div>
-    // The second half of a double click lands on the next screen's buttons, and mustn't leave it.
-    <div
-      class="actions"
-      role="presentation"
-      on.click={if event.click_count > 1 { event.prevent_default() }}
-    >
-      children()
-    </div>
+    <div class="actions">children()</div>
   </header>
 }

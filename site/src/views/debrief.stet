@@ -29,9 +29,7 @@ pub view Debrief(job: Job, work: Attempt, is_practice: Bool, on.climb_up) {
       }
       text={report.explanation(job, work.trail)}
     >
-      <button on.click={if event.click_count < 2 { on.climb_up() }}>
-        "Climb back up"
-      </button>
+      <button on.click={on.climb_up()}>"Climb back up"</button>
       <NextJobs job={job} passed={passed}/>
     </Banner>
     <Scene job={job} setup={@shown} is_revealed={true}/>

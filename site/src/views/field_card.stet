@@ -9,7 +9,7 @@ import ./keys
 pub view FieldCardButton() {
   var is_open = false
 
-  <button on.click={if event.click_count < 2 { @is_open = true }}>
+  <button on.click={@is_open = true}>
     <Icon name={icons.book_open}/>"How to aim"
   </button>
   if @is_open { <FieldCard on.close={@is_open = false}/> }

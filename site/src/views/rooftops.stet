@@ -82,9 +82,7 @@ pub view Rooftops(job: Job, edit work: Attempt, is_practice: Bool, on.climb_down
       text={if is_practice { practice_briefing } else { job.lesson.briefing(job.route) }}
     >
       <FieldCardButton/>
-      <button class="primary" on.click={if event.click_count < 2 { on.climb_down() }}>
-        "Lock off and climb down"
-      </button>
+      <button class="primary" on.click={on.climb_down()}>"Lock off and climb down"</button>
     </Banner>
     <Scene job={job} setup={@work.setup()} is_revealed={false}/>
     <div class="bench">
