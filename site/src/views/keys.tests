@@ -22,12 +22,12 @@ test "a held key keeps sweeping" {
 }
 
 test "the keys work after choosing a lesson, and after a button reaches its stop" {
-  test_tabs.browser_only()
   tab = open_tab("/?lesson=ridge")
   tab.click(css("nav a:first-child"))
   tab.press("right")
   tab.click("Lower the mast at Limuru")
   tab.press("right")
+  tab.point_at(css(".name"), 5.0, 5.0)  // This takes the test to Chromium, where the focus is real.
   tab.click(css(".name"))
   tab.press("right")
   expect tab.texts(css(".near .setting"))[0] == "+5.0°"
