@@ -20,7 +20,17 @@ pub fn jitter(job: Job, setup: Setup) -> Int {
   2 + job.lesson.wind * (2 + setup.total_mast() / 6) + job.link.losses(setup).total() / 60
 }
 
+// In any wind and on any masts, the meter is within 2.3 dB of the true signal, plus a sixtieth of
+// what the link has lost.
+pub spec fn could_read(job: Job, setup: Setup, level: Int) -> Bool {
+  truth = job.link.signal(setup)
+  (level - truth).abs() <= 23 + (job.link.expected - truth) / 60
+}
+
 pub fn reading(job: Job, setup: Setup, gust: Gust) -> Int {
+  claim could_read(job, setup, result)
+  claim if gust == 0 { result == job.link.signal(setup) }
+
   job.link.signal(setup) + jitter(job, setup) * gust / 100
 }
 

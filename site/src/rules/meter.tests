@@ -1,9 +1,18 @@
+import ./controls { Dish }
 import ./samples { off_by }
 
 test "a side lobe on a still day reads within 0.3 dB of the truth" {
   job = Job(:false_peak, 1)
   truth = job.link.expected - 110
   expect [-100, 0, 100].map(gust => reading(job, job.start, gust) - truth) == [-3, 0, 3]
+}
+
+test "a side lobe in a storm reads within 2.4 dB of the truth, even on the tallest masts" {
+  job = Job(:call_out, 1)
+  tall = job.link.with_true_aim(off_by(0, 0, masts: 15))
+  lobe = Setup { ..tall, near: Dish { ..tall.near, pan: tall.near.pan + 10 } }
+  expect job.link.pass_mark() == -480
+  expect [-100, 0, 100].map(gust => reading(job, lobe, gust)) == [-584, -560, -536]
 }
 
 test "taller masts jitter more in the wind" {

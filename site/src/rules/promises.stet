@@ -1,6 +1,8 @@
 // The rules of SPEC.md, proved for every link and every setup. None of this runs in the page.
 import ./controls { End, Setup }
+import ./job { Job }
 import ./link { Link }
+import ./meter { could_read }
 
 // Signal strength always depends on both dishes: however bad the rest of the link is, a dish that
 // turns changes the signal by just what its own pattern says.
@@ -42,6 +44,25 @@ pub proof fn a_blocked_path_never_passes(link: Link, setup: Setup) {
   claim every post in link.terrain.posts {
     post.soil + post.trees < link.terrain.beam_height(setup.near.mast, setup.far.mast, post.station)
   }
+}
+
+// Nor can the meter make any of those look like a pass. `could_read` covers any lesson and any
+// gust, and the green begins at the pass mark.
+pub proof fn a_bad_link_never_reads_in_the_green(job: Job, setup: Setup, end: End, level: Int) {
+  require could_read(job, setup, level) and level >= job.link.pass_mark()
+  claim job.link.offset(setup, end).lobe() == :main
+  claim (setup.dish(end).pan - job.link.known.dish(end).pan).abs() <= 3
+  claim (setup.dish(end).tilt - job.link.known.dish(end).tilt).abs() <= 3
+  claim every post in job.link.terrain.posts {
+    post.soil + post.trees
+      < job.link.terrain.beam_height(setup.near.mast, setup.far.mast, post.station)
+  }
+}
+
+// And a trainee who has got it right never sees the needle fall short of the green.
+pub proof fn a_perfect_link_never_reads_short(job: Job, setup: Setup, level: Int) {
+  require could_read(job, setup, level) and job.link.signal(setup) == job.link.expected
+  claim level >= job.link.pass_mark()
 }
 
 // Every link has a known setup that passes. controls.stet proves that whole steps can reach it.
