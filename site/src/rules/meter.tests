@@ -22,7 +22,7 @@ test "taller masts jitter more in the wind" {
 }
 
 test "the meter settles on an average, and starts again when a dish moves" {
-  var meter = Meter(off_by(5, 0), -900)
+  var meter = Meter.showing(off_by(5, 0), -900)
   for _ in 0..14 { meter.record(off_by(0, 0), -500) }
   expect meter.settled() is none
   meter.record(off_by(0, 0), -510)
@@ -34,7 +34,27 @@ test "the meter settles on an average, and starts again when a dish moves" {
 }
 
 test "the peak outlasts the chart" {
-  var meter = Meter(off_by(0, 0), -400)
+  var meter = Meter.showing(off_by(0, 0), -400)
   for _ in 0..200 { meter.record(off_by(9, 0), -600) }
   expect meter.readings == List.filled(150, -600) and meter.peak == -400
+}
+
+test "a dish that's knocked onto a side lobe leaves only the peak in the green" {
+  job = Job(:call_out, 1)
+  known = job.link.known
+  lobe = Setup { ..known, far: Dish { ..known.far, pan: known.far.pan + 10 } }
+  var meter = Meter(job, known)
+  for _ in 0..20 { meter.take_reading(job, known, 0) }
+  for count in 1..=20 {
+    meter.take_reading(job, lobe, 0)
+    expect meter.latest() == -560 and meter.peak == -450
+    expect meter.settled()?.average == if count >= 15 { some(-560) } else { none }
+  }
+}
+
+test "readings that are just 1 dB apart are steady, and no wider ones" {
+  spread = each(10, 11)
+  var meter = Meter.showing(off_by(0, 0), -500)
+  for _ in 0..14 { meter.record(off_by(0, 0), -500 - spread) }
+  expect meter.settled()?.is_steady == (spread == 10)
 }

@@ -1,5 +1,7 @@
 import test_tabs { css, open_tab, wait }
-import ./trainee { click_times, mend_false_peak }
+import ../rules/job { Job }
+import ../rules/lessons { Lesson }
+import ./trainee { click_times, mend_false_peak, settled_signal }
 
 test "the needle is upright at the middle of its scale, and rests on its pin below it" {
   expect [-700, -300, -1100, -1400].map(angle_of) == [0.0, 52.0, -52.0, -52.0]
@@ -43,4 +45,31 @@ test "the needle follows the signal down, while the peak stays where it was" wit
   style = tab.attribute(css(".needle"), "style") else ""
   angle = style.cut_text("deg").0.cut(':').1?.trim().to_float() else 0.0
   expect angle.is_near(3.9, 0.41)
+}
+
+fn decibels(words: Str) -> F64 {
+  words.replace("−", "-").replace(" dBm", "").to_float() else panic("{words} isn't a signal")
+}
+
+test "in every lesson, the meter's figures are near the true signal" with test_tabs {
+  lesson = Lesson.all[each(0..6)]
+  tab = open_tab("/?lesson={lesson.name}")
+  average = settled_signal(tab)
+  latest = decibels(tab.texts(css(".reading"))[0])
+  job = Job(lesson, 1)
+  truth = F64(job.link.signal(job.start)) / 10.0
+
+  // The starting masts are short, so even the storm moves the needle by less than 2 dB.
+  expect latest.is_near(truth, 2.0) and average.is_near(truth, 0.5)
+}
+
+test "the green runs from the pass mark to the expected signal" with test_tabs {
+  path = open_tab("/?lesson=false_peak").attribute(css(".pass-band"), "d") else ""
+  numbers =
+    path.replace("M", "").replace("A", " ").split(' ').list().filter_map(it => it.to_float())
+  [from_x, from_y, .., to_x, to_y] = numbers else panic("the band isn't an arc")
+
+  // -49 dBm and -46 dBm are 21 dB and 24 dB past upright, and the dial has 1.3° to a decibel.
+  expect from_x.atan2(-from_y).to_degrees().is_near(27.3, 0.01)
+  expect to_x.atan2(-to_y).to_degrees().is_near(31.2, 0.01)
 }

@@ -4,7 +4,7 @@ import ../rules/attempt { Attempt }
 import ../rules/chalk { Chalk }
 import ../rules/controls { Dish, End, Move }
 import ../rules/job { Job }
-import ../rules/meter { Meter, reading }
+import ../rules/meter { Meter }
 import ../rules/units { dbm }
 import ./banner { Banner }
 import ./field_card { FieldCardButton }
@@ -22,7 +22,7 @@ const practice_briefing: Text = "This is practice, with the patterns showing, an
   + "Swing through the rings, and see how the meter rises and dips on the way to the main beam."
 
 pub view Rooftops(job: Job, edit work: Attempt, is_practice: Bool, on.climb_down) {
-  var signal_meter = Meter(@work.setup(), reading(job, @work.setup(), 0))
+  var signal_meter = Meter(job, @work.setup())
   var chalks = [Chalk(), Chalk()]
   var keyboard = shortcuts.Listener()
   var active = End.near
@@ -33,8 +33,7 @@ pub view Rooftops(job: Job, edit work: Attempt, is_practice: Bool, on.climb_down
   fn take_reading() {
     // Two dice make small gusts commoner than large ones.
     gust = Random.below(101) - Random.below(101)
-    setup = @work.setup()
-    @signal_meter.record(setup, reading(job, setup, gust))
+    @signal_meter.take_reading(job, @work.setup(), gust)
   }
 
   fn step(end: End, move: Move) {
