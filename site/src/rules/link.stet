@@ -64,10 +64,18 @@ pub fn Link.signal(self, setup: Setup) -> Int {
   @expected - @losses(setup).total()
 }
 
-pub fn Link.pass_mark(self) -> Int { @expected - allowance }
+pub fn Link.pass_mark(self) -> Int {
+  claim result == @expected - 30  // This is written out, so that a slip in `allowance` shows.
+
+  @expected - allowance
+}
 
 // This goes by the true signal alone. It knows nothing of lobes, or of what the meter showed.
-pub fn Link.passes(self, setup: Setup) -> Bool { @signal(setup) >= @pass_mark() }
+pub fn Link.passes(self, setup: Setup) -> Bool {
+  claim result == (@expected - @signal(setup) <= 30)
+
+  @signal(setup) >= @pass_mark()
+}
 
 // Returns the setup with both dishes aimed perfectly, and its masts as they were.
 pub fn Link.with_true_aim(self, setup: Setup) -> Setup {

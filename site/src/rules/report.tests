@@ -35,3 +35,9 @@ test "a trainee who had the main beam and lost it is told so" {
   words = explanation(job, [off_by(6, 0), off_by(7, 0)])
   expect words.starts_with("The Limuru dish left the main beam, and is on a side lobe.")
 }
+
+test "the advice is content at exactly 1 dB short, and not at 1.1" {
+  diagonal = off_by(1, 1).after(:near, :up).after(:far, :down)
+  expect told(diagonal).ends_with("Nobody will have to come back to this one.")
+  expect told(off_by(1, 0).after(:far, :lower)).ends_with("There was still 1.1 dB to find.")
+}

@@ -45,13 +45,25 @@ pub proof fn aim_is_never_blamed_unfairly(link: Link, setup: Setup, other: Setup
 pub type StarCount = Int where 0 <= it <= 3
 pub data Stars { passed: Bool, peaked: Bool, saved_mast: Bool }
 
+spec fn one_if(is_earned: Bool) -> Int {
+  if is_earned { 1 } else { 0 }
+}
+
 pub fn Stars.count(self) -> StarCount {
+  claim result == one_if(@passed) + one_if(@peaked) + one_if(@saved_mast)
+
   [@passed, @peaked, @saved_mast].count(is_earned => is_earned)
 }
 
 pub fn mast_budget(link: Link) -> Int { link.known.total_mast() + spare_mast }
 
 pub fn stars(link: Link, setup: Setup) -> Stars {
+  // The figures are written out, so that a slip in a constant can't move a star's edge.
+  spec shortfall = link.expected - link.signal(setup)
+  spec extra_mast = setup.near.mast + setup.far.mast - link.known.near.mast - link.known.far.mast
+  claim result.passed == (shortfall <= 30)
+  claim result.peaked == (shortfall <= 10)
+  claim result.saved_mast == (shortfall <= 30 and extra_mast <= 2)
   claim (result.count() > 0) == link.passes(setup)
   claim if setup == link.known { result.count() == 3 }
 

@@ -17,3 +17,13 @@ test "stars are for passing, for peaking and for saving mast" {
   expect stars(link, too_tall) == Stars { passed: true, peaked: true, saved_mast: false }
   expect stars(link, off_by(10, 0)).count() == 0
 }
+
+test "the peaking star is kept at exactly 1 dB short, and lost at 1.1" {
+  link = sample_link()
+  diagonal = off_by(1, 1).after(:near, :up).after(:far, :down)
+  expect link.signal(diagonal) == -510 and stars(link, diagonal).peaked
+
+  // One mast is a metre short, which costs 0.8 dB, and one dish is a step off.
+  crowded = off_by(1, 0).after(:far, :lower)
+  expect link.signal(crowded) == -511 and not stars(link, crowded).peaked
+}
