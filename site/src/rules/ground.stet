@@ -28,6 +28,9 @@ pub data Terrain { metres: Int, near_roof: Height, far_roof: Height, posts: List
 pub fn Post.top(self) -> Int { @soil + @trees }
 
 pub fn Terrain.without_trees(self) -> Terrain {
+  claim result == Terrain { ..self, posts: result.posts } and result.posts.size == @posts.size
+  claim every i, post in @posts { result.posts[i] == Post { ..post, trees: 0 } }
+
   Terrain { ..self, posts: @posts.map(post => Post { ..post, trees: 0 }) }
 }
 
@@ -42,14 +45,25 @@ pub fn sight_line(near: Int, far: Int, station: Station) -> Int {
 }
 
 pub fn Terrain.beam_height(self, near: Mast, far: Mast, station: Station) -> Int {
+  // Every promise about the ground leans on this being the straight line from one dish to the
+  // other.
+  spec near_dish = @near_roof + near * 100
+  spec far_dish = @far_roof + far * 100
+  claim 0 <= (far_dish - near_dish) * station - (result - near_dish) * spans < spans
+
   sight_line(@near_roof + near * 100, @far_roof + far * 100, station)
 }
 
 // This is a straight-line fit to the loss over a knife edge. The tests compare the two.
 pub fn Post.loss(self, beam_height: Int) -> Int {
   claim result >= 0
-  claim (result == 0) == (@top() + @room <= beam_height)
-  claim if @top() >= beam_height { result >= grazing_loss }
+  claim (result == 0) == (@soil + @trees + @room <= beam_height)
+  claim if @soil + @trees >= beam_height { result >= grazing_loss }
+
+  // It's 6 dB for each `room` of intrusion, rounded up, so no ceiling makes a deep ridge cheap.
+  claim if result > 0 {
+    (result - 1) * @room < (@soil + @trees + @room - beam_height) * 60 <= result * @room
+  }
 
   intrusion = max(@top() + @room - beam_height, 0)
   (intrusion * grazing_loss).ceil_div(@room)

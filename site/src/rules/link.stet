@@ -28,6 +28,24 @@ spec fn has_room(post: Post, terrain: Terrain, setup: Setup) -> Bool {
 pub fn Link.new(proposed: Terrain, known: Setup, expected: Expected) -> Link {
   claim result.known == known and result.expected == expected
 
+  // It keeps the ground that it's given: the path, the roofs, and every post with its trees.
+  claim result.terrain == Terrain { ..proposed, posts: result.terrain.posts }
+  claim result.terrain.posts.size == proposed.posts.size
+  claim every i, given in proposed.posts {
+    result.terrain.posts[i] == Post { ..given, soil: result.terrain.posts[i].soil }
+  }
+
+  // Only soil that crowds the beam is cut, and by no more than it has to be.
+  claim every i, given in proposed.posts {
+    kept = result.terrain.posts[i]
+    if has_room(given, proposed, known) {
+      kept.soil == given.soil
+    } else {
+      kept.soil + kept.trees + kept.room
+        == proposed.beam_height(known.near.mast, known.far.mast, kept.station)
+    }
+  }
+
   posts = proposed.posts.map(post => {
     ceiling = proposed.beam_height(known.near.mast, known.far.mast, post.station) - post.room
     Post { ..post, soil: min(post.soil, ceiling - post.trees) }
@@ -77,8 +95,13 @@ pub fn Link.passes(self, setup: Setup) -> Bool {
   @signal(setup) >= @pass_mark()
 }
 
+spec fn is_aimed_alike(a: Dish, b: Dish) -> Bool { a.pan == b.pan and a.tilt == b.tilt }
+
 // Returns the setup with both dishes aimed perfectly, and its masts as they were.
 pub fn Link.with_true_aim(self, setup: Setup) -> Setup {
+  claim every end: End { is_aimed_alike(result.dish(end), @known.dish(end)) }
+  claim every end: End { result.dish(end).mast == setup.dish(end).mast }
+
   Setup {
     near: Dish { ..@known.near, mast: setup.near.mast },
     far: Dish { ..@known.far, mast: setup.far.mast },
@@ -87,6 +110,9 @@ pub fn Link.with_true_aim(self, setup: Setup) -> Setup {
 
 // Returns the setup with masts that clear the ground, and its aim as it was.
 pub fn Link.with_known_masts(self, setup: Setup) -> Setup {
+  claim every end: End { is_aimed_alike(result.dish(end), setup.dish(end)) }
+  claim every end: End { result.dish(end).mast == @known.dish(end).mast }
+
   Setup {
     near: Dish { ..setup.near, mast: @known.near.mast },
     far: Dish { ..setup.far, mast: @known.far.mast },

@@ -23,3 +23,14 @@ test "ground that would block the known setup is cut down, and other ground is l
   expect sample_link(ridge: 9000).terrain.posts[0].soil == 1200
   expect sample_link(ridge: 700).terrain.posts[0].soil == 700
 }
+
+test "a wooded post loses soil and keeps its trees, and its neighbours stay as they were" {
+  (before, after) = (
+    Post { station: 10, soil: -300, room: 250 },
+    Post { station: 70, soil: 900, trees: 200, room: 250 },
+  )
+  wooded = Post { station: 40, soil: 1000, trees: 500, room: 400 }
+  given = Terrain { metres: 4000, near_roof: 1000, far_roof: 1000, posts: [before, wooded, after] }
+  expect Link(given, off_by(0, 0), -500).terrain
+    == Terrain { ..given, posts: [before, Post { ..wooded, soil: 700 }, after] }
+}

@@ -25,6 +25,15 @@ pub proof fn the_ground_always_counts(link: Link, setup: Setup) {
     == link.terrain.loss(setup.near.mast, setup.far.mast)
 }
 
+// So any soil or tree that crowds the beam weakens the signal, and nothing else on the ground does.
+pub proof fn any_crowding_costs_signal(link: Link, setup: Setup) {
+  claim (link.signal(setup) < link.signal(link.with_known_masts(setup)))
+    == any post in link.terrain.posts {
+      post.soil + post.trees + post.room
+        > link.terrain.beam_height(setup.near.mast, setup.far.mast, post.station)
+    }
+}
+
 // A side lobe never passes as alignment, at either end and whatever the masts are.
 pub proof fn a_side_lobe_never_passes(link: Link, setup: Setup, end: End) {
   claim if link.passes(setup) { link.offset(setup, end).lobe() == :main }

@@ -20,6 +20,10 @@ pub fn limit(link: Link, setup: Setup) -> Limit {
   claim (result == :ridge) == (raising_works and not aiming_works)
   claim (result == :both) == (not aiming_works and not raising_works)
 
+  // Each repair takes away its own loss and leaves the other. Saying so saves a long search.
+  prove link.losses(link.with_true_aim(setup)).total() == link.losses(setup).ground
+  prove link.losses(link.with_known_masts(setup)).total() == link.losses(setup).aim()
+
   if link.passes(setup) { return :nothing }
   losses = link.losses(setup)
   match (losses.aim() > allowance, losses.ground > allowance) {
