@@ -1,3 +1,5 @@
+import ./ground { room_needed }
+
 test "a job starts out failing, and whole steps lead to a pass" (
   lesson: Lesson,
   number: JobNumber,
@@ -58,6 +60,44 @@ test "every job that has a number can be made, and needs work" {
   for number in 1..=last_number {
     job = Job(lesson, number)
     expect job.link.passes(job.link.known) and not job.link.passes(job.start)
+    expect job.lesson == lesson and job.number == number
+  }
+}
+
+// The promises about the ground cover only the posts that a link has, with the room that each
+// names.
+test "every job is surveyed from end to end, with the room that its length calls for" {
+  set_time_limit(120s)
+  lesson = Lesson.all[each(0..6)]
+  for number in 1..=last_number {
+    link = Job(lesson, number).link
+    terrain = link.terrain
+    expect 3000 <= terrain.metres <= 7000 and terrain.posts.size == 81
+    expect link.expected == free_space_signal(terrain.metres)
+    for station, post in terrain.posts {
+      expect post.station == station and post.room == room_needed(terrain.metres, station)
+    }
+  }
+}
+
+// Otherwise the mast star would be too easy, and the debrief would call for too much steel.
+test "in every job behind a ridge, neither known mast has a metre to spare" {
+  set_time_limit(120s)
+  lesson = each(Lesson.ridge, Lesson.old_survey, Lesson.call_out)
+  for number in 1..=last_number {
+    link = Job(lesson, number).link
+    expect End.all.all(end => link.signal(link.known.after(end, :lower)) < link.expected)
+  }
+}
+
+test "no job's true aim is at a bracket's zero mark, or so near a stop that it can't be swept past" {
+  set_time_limit(120s)
+  lesson = Lesson.all[each(0..6)]
+  for number in 1..=last_number {
+    known = Job(lesson, number).link.known
+    expect [known.near, known.far].all(
+      dish => 4 <= dish.pan.abs() <= 14 and 2 <= dish.tilt.abs() <= 8
+    )
   }
 }
 
