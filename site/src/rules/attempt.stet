@@ -10,14 +10,26 @@ spec fn is_one_step(a: Setup, b: Setup) -> Bool {
   steps_between(a.near, b.near) + steps_between(a.far, b.far) == 1
 }
 
-pub fn Attempt.new(start: Setup) -> Attempt { Attempt { trail: [start] } }
+pub fn Attempt.new(start: Setup) -> Attempt {
+  claim result.trail == [start]
 
-pub fn Attempt.setup(self) -> Setup { @trail[@steps()] }
+  Attempt { trail: [start] }
+}
+
+pub fn Attempt.setup(self) -> Setup {
+  claim result == @trail.last()
+
+  @trail[@steps()]
+}
+
 pub fn Attempt.steps(self) -> Int { @trail.size - 1 }
 
 // A push against a stop doesn't count as a step.
 pub fn Attempt.step(edit self, end: End, move: Move) {
   claim @setup() == (old @setup()).after(end, move)
+
+  // Nothing that was recorded is lost or changed.
+  claim @trail == if @setup() == old @setup() { old @trail } else { old @trail + [@setup()] }
 
   next = @setup().after(end, move)
   if next != @setup() { @trail.push(next) }

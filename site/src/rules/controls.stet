@@ -24,6 +24,8 @@ pub type End = near | far
 pub type Move = left | right | up | down | raise | lower
 
 pub fn End.other(self) -> End {
+  claim result != self
+
   if self == :near { :far } else { :near }
 }
 
@@ -42,6 +44,9 @@ pub fn Dish.after(self, move: Move) -> Dish {
 }
 
 pub fn steps_between(a: Dish, b: Dish) -> Int {
+  claim (result == 0) == (a == b)
+  claim result >= max((a.pan - b.pan).abs(), max((a.tilt - b.tilt).abs(), (a.mast - b.mast).abs()))
+
   (a.pan - b.pan).abs() + (a.tilt - b.tilt).abs() + (a.mast - b.mast).abs()
 }
 
@@ -69,6 +74,11 @@ pub fn Dish.move_toward(self, goal: Dish) -> Move? {
 }
 
 pub fn Setup.dish(self, end: End) -> Dish {
+  claim match end {
+    :near => result == @near
+    :far => result == @far
+  }
+
   if end == :near { @near } else { @far }
 }
 

@@ -21,6 +21,10 @@ pub fn Logbook.next_job(self, lesson: Lesson) -> JobNumber { @entry(lesson).next
 pub fn Logbook.record(edit self, lesson: Lesson, number: JobNumber, stars: StarCount) {
   // A worse job never costs a star.
   claim @stars(lesson) == max(old @stars(lesson), stars)
+  claim @next_job(lesson) == if number == 9999 { 1 } else { number + 1 }
+
+  // The other lessons are left as they were.
+  claim every other: Lesson { other == lesson or @entry(other) == old @entry(other) }
 
   @entries[lesson.name] = Entry {
     stars: max(@stars(lesson), stars),

@@ -1,5 +1,5 @@
 // The rules of SPEC.md, proved for every link and every setup. None of this runs in the page.
-import ./controls { End, Setup }
+import ./controls { End, Move, Setup, steps_between }
 import ./job { Job }
 import ./link { Link }
 import ./meter { could_read }
@@ -47,6 +47,25 @@ pub proof fn a_dish_that_points_away_never_passes(link: Link, setup: Setup, end:
   claim (setup.dish(end).tilt - link.known.dish(end).tilt).abs() <= 3
 }
 
+// And this is the harm as an installer meets it. A false peak is an aim that isn't the true one,
+// yet from which no single step reads better. Nobody passes on one.
+pub proof fn a_false_peak_never_passes(link: Link, setup: Setup, end: End) {
+  require link.passes(setup) and setup.dish(end) != link.with_true_aim(setup).dish(end)
+  claim any move in [Move.left, :right, :up, :down] {
+    link.signal(setup.after(end, move)) > link.signal(setup)
+  }
+
+  // The step that reads better is the one toward the true aim.
+  a_dish_that_points_away_never_passes(link, setup, end)
+  if setup.dish(end).move_toward(link.with_true_aim(setup).dish(end)) is some(move) {
+    nearer = setup.after(end, move)
+    prove link.offset(nearer, end).angle() + 2 <= link.offset(setup, end).angle() <= 21
+    prove link.offset(nearer, end).loss() < link.offset(setup, end).loss()
+    each_dish_always_counts(link, setup, nearer, end)
+    prove link.signal(nearer) > link.signal(setup)
+  }
+}
+
 // Nor does a link pass if soil or trees touch its line of sight.
 pub proof fn a_blocked_path_never_passes(link: Link, setup: Setup) {
   require link.passes(setup)
@@ -78,4 +97,19 @@ pub proof fn a_perfect_link_never_reads_short(job: Job, setup: Setup, level: Int
 pub proof fn the_known_setup_passes(link: Link) {
   claim link.signal(link.known) == link.expected
   claim link.passes(link.known)
+}
+
+// So no search is a dead end. Until the dishes are in that setup, some step brings them nearer to
+// it.
+pub proof fn no_search_is_a_dead_end(link: Link, setup: Setup) {
+  require setup != link.known
+  claim any end: End {
+    any move: Move {
+      steps_left(link, setup.after(end, move)) == steps_left(link, setup) - 1
+    }
+  }
+}
+
+spec fn steps_left(link: Link, setup: Setup) -> Int {
+  steps_between(setup.near, link.known.near) + steps_between(setup.far, link.known.far)
 }
