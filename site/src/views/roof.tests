@@ -1,4 +1,7 @@
-import test_tabs { css, open_tab }
+import test_tabs { BrowserTab, css, open_tab }
+import ../rules/job { Job }
+import ../rules/lessons { Lesson }
+import ../rules/units { degrees }
 import ./trainee { click_times, settled_signal }
 
 with test_tabs
@@ -19,4 +22,47 @@ test "the meter dips into the null on the way from a side lobe to the main beam"
   expect settled_signal(tab).is_near(-67.0, 0.3)
   click_times(tab, "Tilt down at Kiserian", 7)
   expect settled_signal(tab).is_near(-46.0, 0.2)
+}
+
+// Presses a button until it's disabled, and returns the setting before and after each press.
+fn run_to_stop(tab: BrowserTab, label: Str, control: Int) -> List<Text> {
+  var settings: List<Text> = [tab.texts(css(".setting"))[control]]
+  while tab.is_enabled(label) {
+    tab.click(label)
+    settings.push(tab.texts(css(".setting"))[control])
+    if settings.size > 49 { panic("{label} has no stop") }
+  }
+
+  settings
+}
+
+// The proof that whole steps reach every position is no use if a button gives out early.
+test "the buttons take each control through every setting, from stop to stop" {
+  set_time_limit(120s)
+  (town, first_control) = each(("Limuru", 0), ("Tigoni", 3))
+  tab = open_tab("/")
+  for i, (back, forth, settings) in [
+    ("Sweep left", "Sweep right", List.filled_by(49, step => degrees(step - 24))),
+    ("Tilt down", "Tilt up", List.filled_by(29, step => degrees(step - 14))),
+    ("Lower the mast", "Raise the mast", List<Text>.filled_by(14, step => "{step + 2} m")),
+  ] {
+    _ = run_to_stop(tab, "{back} at {town}", first_control + i)
+    expect run_to_stop(tab, "{forth} at {town}", first_control + i) == settings
+    expect run_to_stop(tab, "{back} at {town}", first_control + i) == settings.reversed()
+  }
+}
+
+test "in every lesson, the buttons lead to the expected signal" {
+  set_time_limit(120s)
+  job = Job(Lesson.all[each(0..6)], 9999)
+  tab = open_tab("/?lesson={job.lesson.name}&job=9999")
+  for end in End.all {
+    var dish = job.start.dish(end)
+    while dish.move_toward(job.link.known.dish(end)) is some(move) {
+      tab.click("{move_name(move)} at {job.town(end)}")
+      dish = dish.after(move)
+    }
+  }
+
+  expect settled_signal(tab).is_near(F64(job.link.expected) / 10.0, 0.5)
 }
