@@ -41,3 +41,13 @@ test "the advice is content at exactly 1 dB short, and not at 1.1" {
   expect told(diagonal).ends_with("Nobody will have to come back to this one.")
   expect told(off_by(1, 0).after(:far, :lower)).ends_with("There was still 1.1 dB to find.")
 }
+
+test "when the ridge has to be cleared, the advice says so and names the masts" {
+  expect told(off_by(0, 0, masts: 3))
+    == "The ridge limited this link. Both dishes are on the main beam. The ridge takes 4.5 dB. "
+      + "No aim would make up for that. Masts of 6 m and 6 m clear the path."
+  expect told(off_by(0, 10, masts: 2))
+    == "Aim and the ridge both limited this link. The Tigoni dish is on a side lobe. "
+      + "The ridge takes 6.0 dB. "
+      + "Fixing just one wouldn't be enough. Masts of 6 m and 6 m clear the path."
+}

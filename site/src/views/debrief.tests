@@ -14,6 +14,7 @@ test "a side lobe fails, however steady it reads" {
   expect tab.texts(css(".finding")) == ["Main beam, dead centre", "Side lobe 1, 5.0° off"]
   expect tab.texts(css(".outcome > *")) == ["−57.0 dBm", "11.0 dB short"]
   expect tab.count(css(".earned")) == 0 and not tab.is_visible("Next lesson")
+  expect tab.count(css("main.failed")) == 1 and tab.count(css(".passed, .passing")) == 0
 }
 
 test "the main beam passes, and leads to the next lesson" {
@@ -23,6 +24,7 @@ test "the main beam passes, and leads to the next lesson" {
   expect tab.texts(css("h1")) == ["Safi! The link passes"]
   expect tab.texts(css(".outcome > *")) == ["−46.0 dBm", "as expected"]
   expect tab.count(css(".earned")) == 3
+  expect tab.count(css("main.passed .passing")) == 1 and tab.count(css(".failed")) == 0
   tab.click("Next lesson")
   expect tab.texts(css("h1")) == ["Both ends"]
 }
@@ -33,6 +35,7 @@ test "good aim behind a ridge is blamed on the ridge" {
   expect tab.texts(css("h1")) == ["The ridge limited this link"]
   expect tab.has_text(css(".story"), "Masts of 9 m and 11 m clear the path.")
   expect tab.texts(css(".pinch text")) == ["8.0 dB lost here"]
+  expect tab.count(css("main.failed")) == 1 and not tab.is_visible("Next lesson")
 }
 
 test "the tallest masts pass, but earn neither the mast star nor the peaking one" {
@@ -43,6 +46,37 @@ test "the tallest masts pass, but earn neither the mast star nor the peaking one
   climb_down(tab)
   expect tab.texts(css(".earned .award")) == ["Pass: within 3 dB of expected"]
   expect tab.is_visible("Pass on 22 m of mast or less (used 30)")
+  expect tab.texts(css("nav .won")) == ["★☆☆"]
+
+  // The profile has the masts as they were left, until the replay goes back.
+  expect tab.count(css(".pinch")) == 0
+  tab.type("Step of the search", "0")
+  expect tab.texts(css(".pinch text")) == ["8.0 dB lost here"]
+}
+
+test "a pass that's 1.2 dB short earns the mast star, but not the peaking one" {
+  set_time_limit(120s)
+  tab = open_tab("/?lesson=false_peak")
+  click_times(tab, "Tilt down at Kiserian", 8)
+  climb_down(tab)
+  expect tab.texts(css(".earned .award"))
+    == ["Pass: within 3 dB of expected", "Pass on 8 m of mast or less (used 6)"]
+  expect tab.texts(css("nav .won")) == ["★★☆"]
+}
+
+test "crossing the main beam earns nothing, if the dish is locked on the side lobe beyond it" {
+  set_time_limit(120s)
+  tab = open_tab("/?lesson=false_peak")
+  click_times(tab, "Tilt down at Kiserian", 20)
+  climb_down(tab)
+  expect tab.texts(css("h1")) == ["Aim limited this link"]
+  expect tab.has_text(css(".story"), "The Kiserian dish left the main beam, and is on a side lobe.")
+  expect tab.count(css(".earned")) == 0 and tab.count(css("nav .won")) == 0
+
+  // Nor does the verdict change when the replay stops on the main beam.
+  tab.type("Step of the search", "10")
+  expect tab.texts(css(".outcome.passing > *")) == ["−46.0 dBm", "as expected"]
+  expect tab.count(css("main.failed")) == 1 and tab.count(css(".earned")) == 0
 }
 
 test "the debrief shows the trees, and shares out the loss" {
