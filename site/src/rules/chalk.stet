@@ -12,6 +12,18 @@ pub type Chalk { marks: Map<(Int, Int), Mark>, taken_with: (Mast, Dish)? }
 pub fn Chalk.new() -> Chalk { Chalk { marks: Map(), taken_with: none } }
 
 pub fn Chalk.mark(edit self, setup: Setup, end: End, level: Int) {
+  spec pan = setup.dish(end).pan
+  spec tilt = setup.dish(end).tilt
+  claim @taken_with == (setup.dish(end).mast, setup.dish(end.other()))
+  claim @marks.get((pan, tilt)) == Mark { pan, tilt, level }
+
+  // The marks at other aims stay if they can be compared with this one, and are wiped if they
+  // can't.
+  claim every aim: (Int, Int) {
+    aim == (pan, tilt)
+      or @marks.get(aim) == if @taken_with == old @taken_with { old @marks.get(aim) } else { none }
+  }
+
   dish = setup.dish(end)
   conditions = (dish.mast, setup.dish(end.other()))
   if @taken_with != conditions { @marks = Map() }

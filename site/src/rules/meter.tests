@@ -1,5 +1,6 @@
 import ./controls { Dish }
-import ./samples { off_by }
+import ./lessons { Lesson }
+import ./samples { off_by, sample_link }
 
 test "a side lobe on a still day reads within 0.3 dB of the truth" {
   job = Job(:false_peak, 1)
@@ -13,6 +14,12 @@ test "a side lobe in a storm reads within 2.4 dB of the truth, even on the talle
   lobe = Setup { ..tall, near: Dish { ..tall.near, pan: tall.near.pan + 10 } }
   expect job.link.pass_mark() == -480
   expect [-100, 0, 100].map(gust => reading(job, lobe, gust)) == [-584, -560, -536]
+}
+
+test "the false peak has a still day, and the wind rises over the last lessons" {
+  expect Lesson.all.map(
+    lesson => jitter(Job { ..Job(lesson, 1), link: sample_link() }, off_by(0, 0))
+  ) == [6, 2, 6, 6, 10, 14]
 }
 
 test "taller masts jitter more in the wind" {

@@ -45,6 +45,10 @@ test "the needle follows the signal down, while the peak stays where it was" wit
   style = tab.attribute(css(".needle"), "style") else ""
   angle = style.cut_text("deg").0.cut(':').1?.trim().to_float() else 0.0
   expect angle.is_near(3.9, 0.41)
+
+  // The peak's marker is at -46 dBm, give or take 0.2 dB.
+  marker = tab.attribute(css(".peak"), "transform")?.cut('(').1?.cut(')').0.to_float() else 0.0
+  expect marker.is_near(31.2, 0.31)
 }
 
 fn decibels(words: Str) -> F64 {
@@ -72,4 +76,17 @@ test "the green runs from the pass mark to the expected signal" with test_tabs {
   // -49 dBm and -46 dBm are 21 dB and 24 dB past upright, and the dial has 1.3° to a decibel.
   expect from_x.atan2(-from_y).to_degrees().is_near(27.3, 0.01)
   expect to_x.atan2(-to_y).to_degrees().is_near(31.2, 0.01)
+}
+
+test "in a storm the meter calls itself jittery, and a side lobe stays far from the green"
+    with test_tabs {
+  tab = open_tab("/?lesson=call_out")
+  wait(2s)
+  expect tab.texts(css(".lamp")) == ["Jittery"]
+
+  // The true signal is -81.4 dBm, and the wind and the weak signal add up to 1.7 dB of jitter.
+  for _ in 0..50 {
+    wait(100ms)
+    expect decibels(tab.texts(css(".reading"))[0]).is_near(-81.4, 1.71)
+  }
 }
