@@ -61,7 +61,6 @@ pub proof fn a_false_peak_never_passes(link: Link, setup: Setup, end: End) {
     nearer = setup.after(end, move)
     prove link.offset(nearer, end).angle() + 2 <= link.offset(setup, end).angle() <= 21
     prove link.offset(nearer, end).loss() < link.offset(setup, end).loss()
-    each_dish_always_counts(link, setup, nearer, end)
     prove link.signal(nearer) > link.signal(setup)
   }
 }
