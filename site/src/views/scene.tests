@@ -1,4 +1,6 @@
 import test_tabs { BrowserTab, css, open_tab }
+import ../rules/lessons { Lesson }
+import ./trainee { climb_down }
 
 with test_tabs
 
@@ -49,4 +51,19 @@ test "the drawn band cuts the ridge, and just touches it once the masts are high
 
 test "the old survey's outline doesn't give the trees away" {
   expect drawn_gap(open_tab("/?lesson=old_survey")) > 0.0
+}
+
+test "no lesson shows its patterns, its trees or its costly ground before the debrief" {
+  lesson = Lesson.all[each(0..6)]
+  tab = open_tab("/?lesson={lesson.name}&job=5")  // This is the first call-out that has trees.
+  expect tab.count(css(".scene")) == 1 and tab.count(css("canvas, .tree, .pinch")) == 0
+}
+
+test "the debrief points at ground that the drawn band cuts into" {
+  tab = open_tab("/?lesson=ridge")
+  climb_down(tab)
+  point = tab.attribute(css(".pinch"), "transform")?.cut('(').1?.cut(')').0 else ""
+  outline = tab.attribute(css(".earth"), "points") else ""
+  corner = outline.split(' ').list().find(point) else panic("{point} isn't on the ground")
+  expect heights(tab, ".earth")[corner] - heights(tab, ".room").reversed()[corner - 2] < -10.0
 }

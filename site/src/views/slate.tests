@@ -63,3 +63,16 @@ test "the ring goes round the strongest mark" {
   expect tab.attribute(css(".far .best"), "cx") == "-50"
   expect tab.attribute(css(".far .best"), "cy") == "-70"
 }
+
+test "a drag takes the far dish to opposite corners of its map, and leaves the near one alone" {
+  set_time_limit(120s)
+  tab = open_tab("/")
+  tab.point_at(css(".far .slate"), -240.0, 140.0)
+  tab.pointer_down()
+  wait(3s)
+  expect tab.texts(css(".setting")) == ["+3.5°", "+2.0°", "3 m", "−12.0°", "−7.0°", "3 m"]
+  tab.point_at(css(".far .slate"), 240.0, -140.0)
+  tab.pointer_up()
+  wait(5s)
+  expect tab.texts(css(".setting")) == ["+3.5°", "+2.0°", "3 m", "+12.0°", "+7.0°", "3 m"]
+}
