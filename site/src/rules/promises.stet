@@ -73,8 +73,8 @@ pub proof fn a_blocked_path_never_passes(link: Link, setup: Setup) {
   }
 }
 
-// Nor can the meter make any of those look like a pass. `could_read` covers any lesson and any
-// gust, and the green begins at the pass mark.
+// Nor can the meter make a side lobe, a dish that points away or a blocked path look like a pass.
+// `could_read` covers any lesson and any gust, and the green begins at the pass mark.
 pub proof fn a_bad_link_never_reads_in_the_green(job: Job, setup: Setup, end: End, level: Int) {
   require could_read(job, setup, level) and level >= job.link.pass_mark()
   claim job.link.offset(setup, end).lobe() == :main
@@ -98,8 +98,7 @@ pub proof fn the_known_setup_passes(link: Link) {
   claim link.passes(link.known)
 }
 
-// So no search is a dead end. Until the dishes are in that setup, some step brings them nearer to
-// it.
+// So no search is a dead end. Until the dishes are in that setup, some step brings them nearer.
 pub proof fn no_search_is_a_dead_end(link: Link, setup: Setup) {
   require setup != link.known
   claim any end: End {
