@@ -1,4 +1,4 @@
-import test_tabs { css, open_tab }
+import test_tabs { css, open_tab, wait }
 
 with test_tabs
 
@@ -31,4 +31,13 @@ test "the keys work after choosing a lesson, and after a button reaches its stop
   tab.click(css(".name"))
   tab.press("right")
   expect tab.texts(css(".near .setting"))[0] == "+5.0°"
+}
+
+test "choosing the far dish holds while the near one is still swinging" {
+  tab = open_tab("/")
+  tab.click(css(".near .slate"))
+  tab.press("2")
+  wait(2s)
+  tab.press("r")
+  expect tab.texts(css(".setting")) == ["0.0°", "0.0°", "3 m", "−2.5°", "+2.0°", "4 m"]
 }
