@@ -1,4 +1,5 @@
-import test_tabs { css, open_tab, wait }
+import test_tabs { BrowserTab, css, open_tab, wait }
+import ../rules/controls { End }
 
 with test_tabs
 
@@ -40,4 +41,51 @@ test "choosing the far dish holds while the near one is still swinging" {
   wait(2s)
   tab.press("r")
   expect tab.texts(css(".setting")) == ["0.0°", "0.0°", "3 m", "−2.5°", "+2.0°", "4 m"]
+}
+
+// The ways to turn to a dish. A touch lands where it already points, and so doesn't move it.
+type Way = key | button | swing | touch
+
+// A sweep goes toward the middle of the bracket, so there's always room for it.
+fn turn_to(tab: BrowserTab, end: End, way: Way) {
+  is_left = tab.texts(css(".{end.name} .setting"))[0].starts_with("−")
+  town = if end == :near { "Limuru" } else { "Tigoni" }
+  match way {
+    :key => tab.press("{Int(end) + 1}")
+    :button => tab.click("Sweep {if is_left { "right" } else { "left" }} at {town}")
+    :swing => click_aim(tab, end, if is_left { 24.0 } else { -24.0 }, 0.0)
+    :touch => {
+      settings = tab.texts(css(".{end.name} .setting"))
+      click_aim(tab, end, steps(settings[0]), steps(settings[1]))
+    }
+  }
+}
+
+fn click_aim(tab: BrowserTab, end: End, pan: F64, tilt: F64) {
+  tab.point_at(css(".{end.name} .slate"), pan * 10.0, -tilt * 10.0)
+  tab.pointer_down()
+  tab.pointer_up()
+}
+
+fn steps(setting: Str) -> F64 {
+  degrees = setting.replace("−", "-").replace("°", "").to_float()
+  2.0 * (degrees else panic("{setting} isn't an angle"))
+}
+
+fn masts(tab: BrowserTab) -> List<Text> { tab.texts(css(".control:last-child .setting")) }
+
+test "the keys work the dish that the trainee last turned to, whatever the other is doing" {
+  set_time_limit(120s)
+  (end, later) = (End.all[each(0..2)], Way.all[each(0..4)])
+  tab = open_tab("/")
+  for earlier in Way.all {
+    turn_to(tab, end.other(), earlier)
+    wait(120ms)
+    turn_to(tab, end, later)
+    wait(120ms)
+    expect tab.texts(css(".{end.name} .key-hint")) == ["Arrow keys work here"]
+    tab.press("r")
+    expect masts(tab) == if end == :near { ["4 m", "3 m"] } else { ["3 m", "4 m"] }
+    tab.press("l")
+  }
 }
