@@ -25,6 +25,8 @@ pub view Rooftops(job: Job, edit work: Attempt, is_practice: Bool, on.climb_down
   var signal_meter = Meter(job, @work.setup())
   var chalks = [Chalk(), Chalk()]
   var keyboard = shortcuts.Listener()
+
+  // The keys work the dish that the trainee last turned to, even if the other is still swinging.
   var active = End.near
 
   // A dish that's been sent somewhere by the pointer gets there a step at a time.
@@ -37,15 +39,20 @@ pub view Rooftops(job: Job, edit work: Attempt, is_practice: Bool, on.climb_down
   }
 
   fn step(end: End, move: Move) {
-    @active = end
     @work.step(end, move)
     take_reading()
     @chalks[Int(end)].mark(@work.setup(), end, @signal_meter.latest())
   }
 
   fn nudge(end: End, move: Move) {
+    @active = end
     @swing = none
     step(end, move)
+  }
+
+  fn aim(end: End, goal: Dish?) {
+    @active = end
+    @swing = goal.map(dish => (end, dish))
   }
 
   fn press(event: KeyEvent) {
@@ -100,7 +107,7 @@ pub view Rooftops(job: Job, edit work: Attempt, is_practice: Bool, on.climb_down
               town={town}
               dish={dish}
               chalk={@chalks[Int(end)]}
-              on.aim={@swing = value.map(goal => (end, goal))}
+              on.aim={aim(end, value)}
             />
           </div>
         </Roof>
