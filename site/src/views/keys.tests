@@ -89,3 +89,10 @@ test "the keys work the dish that the trainee last turned to, whatever the other
     tab.press("l")
   }
 }
+
+test "the keys work after clicking the lesson that's already open" {
+  tab = open_tab("/")
+  tab.click(css("nav a[aria-current]"))
+  tab.press("right")
+  expect tab.texts(css(".near .setting"))[0] == "+4.0°"
+}
