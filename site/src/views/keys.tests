@@ -96,3 +96,22 @@ test "the keys work after clicking the lesson that's already open" {
   tab.press("right")
   expect tab.texts(css(".near .setting"))[0] == "+4.0°"
 }
+
+// The page says "Arrow keys work here" wherever the focus is. The beeper is the last stop for Tab.
+test "the keys work with the focus on any link or button" {
+  tab = open_tab("/")
+  tab.focus("Beeper")
+  for _ in 1..tab.count(css("a, button")) {
+    expect_keys_to_work(tab)
+    tab.press("shift+tab")
+  }
+
+  expect tab.is_focused(css("nav a:first-child"))
+  expect_keys_to_work(tab)
+}
+
+fn expect_keys_to_work(tab: BrowserTab) {
+  tab.press("r")
+  expect masts(tab) == ["4 m", "3 m"]
+  tab.press("l")
+}
