@@ -5,14 +5,12 @@ import ./rules/attempt { Attempt }
 import ./rules/job { Job, JobNumber }
 import ./rules/lessons { Lesson }
 import ./views/debrief { Debrief }
-import ./views/masthead { Masthead }
 import ./views/rooftops { Rooftops }
 
 view Trainer(lesson: Lesson = :first_signal, job: JobNumber = 1) at "/" {
   live current = Job(lesson, job)
 
   <title>"{lesson.title} · Aiming a Wireless Dish"</title>
-  <Masthead current={lesson}/>
   <Visit key="{lesson.name} {job}" job={@current}/>
 }
 

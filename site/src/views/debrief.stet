@@ -5,6 +5,7 @@ import ../rules/controls { End }
 import ../rules/job { Job, number_after }
 import ../rules/report
 import ./banner { Banner }
+import ./masthead { Masthead }
 import ./pattern { Legend, Pattern, SearchPath }
 import ./replay { Replay }
 import ./scene { Scene }
@@ -17,6 +18,7 @@ pub view Debrief(job: Job, work: Attempt, is_practice: Bool, on.climb_up) {
   final = work.setup()
   passed = job.link.passes(final)
 
+  <Masthead current={job.lesson}/>
   <main class="workbench" class.passed={passed} class.failed={not passed} tabindex="-1" autofocus>
     <Banner
       title={report.headline(job, final)}

@@ -10,6 +10,7 @@ import ./banner { Banner }
 import ./field_card { FieldCardButton }
 import ./gauge { Gauge }
 import ./keys
+import ./masthead { Masthead }
 import ./pattern { Pattern }
 import ./roof { Roof }
 import ./scene { Scene }
@@ -81,40 +82,39 @@ pub view Rooftops(job: Job, edit work: Attempt, is_practice: Bool, on.climb_down
     }
   }
 
-  <main class="workbench" tabindex="-1" autofocus on.keydown={press(event)}>
-    <Banner
-      title={job.lesson.title}
-      note="Job {job.number} · Expect {dbm(job.link.expected)} · Passes at {dbm(job.link.pass_mark())}"
-      text={if is_practice { practice_briefing } else { job.lesson.briefing(job.route) }}
-    >
-      <FieldCardButton/>
-      <button class="primary" on.click={on.climb_down()}>"Lock off and climb down"</button>
-    </Banner>
-    <Scene job={job} setup={@work.setup()} is_revealed={false}/>
-    <div class="bench">
-      for end in End.all {
-        (town, dish) = (job.town(end), @work.setup().dish(end))
-        <Roof
-          end={end}
-          town={town}
-          dish={dish}
-          has_keys={@active == end}
-          on.move={nudge(end, value)}
-        >
-          <div class="map">
-            if is_practice { <Pattern true_aim={job.link.known.dish(end)}/> }
-            <Slate
-              town={town}
-              dish={dish}
-              chalk={@chalks[Int(end)]}
-              on.aim={aim(end, value)}
-            />
-          </div>
-        </Roof>
-      }
-      <section class="panel middle" aria-label="Signal meter">
-        <Gauge meter={@signal_meter} link={job.link}/>
-      </section>
-    </div>
-  </main>
+  // The masthead is inside this, so that the keys work with the focus on one of its links too.
+  <div on.keydown={press(event)}>
+    <Masthead current={job.lesson}/>
+    <main class="workbench" tabindex="-1" autofocus>
+      <Banner
+        title={job.lesson.title}
+        note="Job {job.number} · Expect {dbm(job.link.expected)} · Passes at {dbm(job.link.pass_mark())}"
+        text={if is_practice { practice_briefing } else { job.lesson.briefing(job.route) }}
+      >
+        <FieldCardButton/>
+        <button class="primary" on.click={on.climb_down()}>"Lock off and climb down"</button>
+      </Banner>
+      <Scene job={job} setup={@work.setup()} is_revealed={false}/>
+      <div class="bench">
+        for end in End.all {
+          (town, dish) = (job.town(end), @work.setup().dish(end))
+          <Roof
+            end={end}
+            town={town}
+            dish={dish}
+            has_keys={@active == end}
+            on.move={nudge(end, value)}
+          >
+            <div class="map">
+              if is_practice { <Pattern true_aim={job.link.known.dish(end)}/> }
+              <Slate town={town} dish={dish} chalk={@chalks[Int(end)]} on.aim={aim(end, value)}/>
+            </div>
+          </Roof>
+        }
+        <section class="panel middle" aria-label="Signal meter">
+          <Gauge meter={@signal_meter} link={job.link}/>
+        </section>
+      </div>
+    </main>
+  </div>
 }
