@@ -27,3 +27,10 @@ test "a damaged logbook is treated as empty" {
   tab.visit("/")
   expect tab.texts(css("nav .stars")) == List<Text>.filled(6, "☆☆☆")
 }
+
+test "the page opens with the lessons in sight on a laptop" {
+  tab = open_blank_tab()
+  tab.resize(1366, 650)
+  tab.visit("/")
+  expect tab.bounding_box(css(".masthead")).y == 0.0
+}
