@@ -1,4 +1,4 @@
-import test_tabs { css, open_blank_tab, open_tab }
+import test_tabs { BrowserTab, css, open_blank_tab, open_tab, wait }
 import ./trainee { climb_down, mend_false_peak }
 
 with test_tabs
@@ -33,4 +33,30 @@ test "the page opens with the lessons in sight on a laptop" {
   tab.resize(1366, 650)
   tab.visit("/")
   expect tab.bounding_box(css(".masthead")).y == 0.0
+}
+
+fn expect_top(tab: BrowserTab) {
+  wait(1s)
+  expect tab.bounding_box(css(".masthead")).y == 0.0
+  expect tab.count(css("main:focus")) == 1
+}
+
+test "every screen starts at its top, in any window and wherever the last was scrolled to" {
+  set_time_limit(120s)
+  (width, height) = each((390, 700), (844, 340), (768, 950), (1366, 650))
+  tab = open_blank_tab()
+  tab.resize(width, height)
+  tab.visit("/")
+  expect_top(tab)
+  for label in [
+    "Lock off and climb down",
+    "Climb back up",
+    "Lock off and climb down",
+    "Another like this",
+  ] {
+    tab.focus(label)
+    tab.scroll_by(css("main"), 0.0, 2000.0)
+    tab.press("enter")
+    expect_top(tab)
+  }
 }
