@@ -4,7 +4,8 @@ import ../progress
 import ../rules/lessons { Lesson }
 
 pub view Masthead(current: Lesson) {
-  <header class="masthead">
+  // Each screen draws this and then takes the focus, which would scroll it out of sight.
+  <header class="masthead" on.mount={Window.scroll("html", 0, 0)}>
     <span class="name"><Icon name={icons.satellite_dish}/>"Aiming a Wireless Dish"</span>
     <nav aria-label="Lessons">
       for lesson in Lesson.all {
