@@ -1,3 +1,4 @@
+import ./controls { Dish }
 import ./samples { off_by, sample_link }
 
 fn told(setup: Setup) -> Text {
@@ -50,4 +51,11 @@ test "when the ridge has to be cleared, the advice says so and names the masts" 
     == "Aim and the ridge both limited this link. The Tigoni dish is on a side lobe. "
       + "The ridge takes 6.0 dB. "
       + "Fixing just one wouldn't be enough. Masts of 6 m and 6 m clear the path."
+}
+
+test "trees aren't blamed for what the bare ridge takes" {
+  job = Job(:old_survey, 7574)
+  low = Setup { near: Dish { ..job.start.near, mast: 2 }, far: Dish { ..job.start.far, mast: 2 } }
+  expect about_ground(job.link, low)
+    == "The ridge takes 0.2 dB, and trees that the survey missed take another 10.3 dB."
 }
