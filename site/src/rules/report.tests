@@ -1,4 +1,5 @@
-import ./controls { Dish }
+import ./controls { Dish, Mast }
+import ./ground { Post, Terrain }
 import ./samples { off_by, sample_link }
 
 fn told(setup: Setup) -> Text {
@@ -58,4 +59,30 @@ test "trees aren't blamed for what the bare ridge takes" {
   low = Setup { near: Dish { ..job.start.near, mast: 2 }, far: Dish { ..job.start.far, mast: 2 } }
   expect about_ground(job.link, low)
     == "The ridge takes 0.2 dB, and trees that the survey missed take another 10.3 dB."
+}
+
+// Returns the tenths of a decibel that the words give to a cause, or 0 if they don't name it.
+fn blamed_on(cause: Str, words: Str) -> Int {
+  lower = words.lower_ascii()
+  after = lower.cut_text(cause).1 else return 0
+  figure = after.cut_text(" db").0.cut_last(' ').1?.replace(".", "").to_int()
+  figure else panic("{cause} has no figure in: {words}")
+}
+
+test "the ridge is given what felling the trees would leave, and the trees are given the rest" (
+  near: Mast,
+  far: Mast,
+) {
+  (soil, trees) = (each(600, 1000, 1200), each(0, 100, 600))
+  posts: List<Post> = [Post { station: 30, soil, trees, room: 400 }]
+  link = Link(Terrain { ..sample_link().terrain, posts }, off_by(0, 0, masts: 15), -500)
+  felled = Link(link.terrain.without_trees(), link.known, -500)
+  setup = Setup {
+    near: Dish { ..link.known.near, mast: near },
+    far: Dish { ..link.known.far, mast: far },
+  }
+
+  words = about_ground(link, setup)
+  expect blamed_on("ridge", words) == felled.expected - felled.signal(setup)
+  expect blamed_on("trees", words) == felled.signal(setup) - link.signal(setup)
 }
