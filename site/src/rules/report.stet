@@ -36,12 +36,14 @@ fn about_aim(job: Job, trail: [Setup]) -> Text {
 
 fn about_ground(link: Link, setup: Setup) -> Text {
   loss = link.losses(setup).ground
-  if loss == 0 { return "The path is clear." }
-  surveyed = link.terrain.without_trees().loss(setup.near.mast, setup.far.mast)
-  if surveyed < loss {
-    "Trees that the survey missed take {db(loss)}."
-  } else {
-    "The ridge takes {db(loss)}."
+  ridge = link.terrain.without_trees().loss(setup.near.mast, setup.far.mast)
+  trees = loss - ridge
+  match (ridge, trees) {
+    (0, 0) => "The path is clear."
+    (_, 0) => "The ridge takes {db(ridge)}."
+    (0, _) => "Trees that the survey missed take {db(trees)}."
+    else =>
+      "The ridge takes {db(ridge)}, and trees that the survey missed take another {db(trees)}."
   }
 }
 
