@@ -1,0 +1,42 @@
+import test_tabs { BrowserTab, css, open_tab }
+import ./views/trainee { climb_down, mend_false_peak }
+
+with test_tabs
+
+const practice_note = "Practice, so the stars aren't kept"
+
+fn is_practice_roof(tab: BrowserTab) -> Bool {
+  says_so = tab.has_text(css(".story"), "This is practice")
+  expect tab.is_visible("Lock off and climb down")
+  expect tab.count(css("canvas")) == if says_so { 2 } else { 0 }
+  says_so
+}
+
+test "a job whose debrief has been read is practice after a reload" {
+  set_time_limit(120s)
+  tab = open_tab("/?lesson=false_peak&job=1")
+  climb_down(tab)
+  tab.reload()
+  expect is_practice_roof(tab)
+  mend_false_peak(tab)
+  climb_down(tab)
+  expect tab.texts(css(".outcome.passing strong")) == ["−46.0 dBm"]
+  expect tab.texts(css("nav [aria-current] .stars")) == ["☆☆☆"]
+  for address in ["/?lesson=false_peak&job=2", "/?lesson=ridge&job=1"] {
+    tab.visit(address)
+    expect not is_practice_roof(tab)
+  }
+}
+
+test "a tab that was already on the roof earns nothing once another has shown the debrief" {
+  set_time_limit(120s)
+  (first, second) = (open_tab("/?lesson=false_peak&job=1"), open_tab("/?lesson=false_peak&job=1"))
+  climb_down(first)
+  mend_false_peak(second)
+  climb_down(second)
+  expect second.texts(css(".note")) == [practice_note]
+  expect first.texts(css(".note")) == ["The false peak, job 1"]
+  for tab in [first, second] {
+    expect tab.texts(css("nav [aria-current] .stars")) == ["☆☆☆"]
+  }
+}
