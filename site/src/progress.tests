@@ -1,5 +1,5 @@
 import test_tabs { BrowserTab, css, open_tab }
-import ./views/trainee { climb_down, mend_false_peak }
+import ./views/trainee { click_times, climb_down, mend_false_peak }
 
 with test_tabs
 
@@ -39,4 +39,50 @@ test "a tab that was already on the roof earns nothing once another has shown th
   for tab in [first, second] {
     expect tab.texts(css("nav [aria-current] .stars")) == ["☆☆☆"]
   }
+}
+
+// The ways to be on a job's roof once its debrief has been shown. A frozen tab was there all along,
+// and hasn't heard what the other saved.
+type Way = climb_up | reload | back | new_tab | waiting_tab | frozen_tab
+
+test "however a debriefed job is reached, it adds no stars and the first debrief's are kept" {
+  set_time_limit(120s)
+  (way, address) = (Way.all[each(0..6)], "/?lesson=false_peak&job=1")
+  tab = open_tab(address)
+  early = open_tab(address, browser: if way == :frozen_tab { "frozen" } else { "tab" })
+  click_times(tab, "Tilt down at Kiserian", 8)
+  climb_down(tab)
+  expect tab.texts(css(".note")) == ["The false peak, job 1"]
+
+  again = match way {
+    :climb_up => {
+      tab.click("Climb back up")
+      tab
+    }
+    :reload => {
+      tab.reload()
+      tab
+    }
+    :back => {
+      tab.click("Next lesson")
+      climb_down(tab)
+      tab.back()
+      tab
+    }
+    :new_tab => {
+      tab.close()
+      open_tab(address)
+    }
+    :waiting_tab => early
+    :frozen_tab => {
+      early.store(:local, "logbook", tab.stored(:local, "logbook"), is_heard: false)
+      early
+    }
+  }
+
+  click_times(again, "Tilt down at Kiserian", if way == :climb_up { 2 } else { 10 })
+  climb_down(again)
+  expect again.count(css(".earned")) == 3 and again.texts(css(".note")) == [practice_note]
+  again.reload()
+  expect again.texts(css("nav .won")) == ["★★☆"]
 }

@@ -32,6 +32,25 @@ pub fn Logbook.record(edit self, lesson: Lesson, number: JobNumber, stars: StarC
   }
 }
 
+// Whatever is recorded in between, a job's second debrief changes no lesson's stars.
+pub proof fn a_job_earns_stars_only_once(
+  book: Logbook,
+  lesson: Lesson,
+  number: JobNumber,
+  first: StarCount,
+  between: (Lesson, JobNumber, StarCount),
+  second: StarCount,
+) {
+  spec before = book.after(lesson, number, first).after(between.0, between.1, between.2)
+  claim every other: Lesson { before.after(lesson, number, second).stars(other) == before.stars(other) }
+}
+
+spec fn Logbook.after(self, lesson: Lesson, number: JobNumber, stars: StarCount) -> Logbook {
+  var book = self
+  book.record(lesson, number, stars)
+  book
+}
+
 test "each lesson keeps its best stars, and moves on from its latest job" {
   var book = Logbook()
   book.record(:ridge, 4, 2)
