@@ -19,12 +19,15 @@ view Visit(job: Job) {
   var work = Attempt(job.start)
   var is_on_roof = true
 
-  // Once the debrief has shown the answer, more work on the same job is only practice.
+  // Once a debrief has shown the answer, more work on the same job is only practice. The roof goes
+  // by the logbook too. The debrief can't, since even the first one is in there by the time it
+  // shows.
   var is_practice = false
+  live is_debriefed = progress.book.is_debriefed(job.lesson, job.number)
 
   fn climb_down() {
     @is_on_roof = false
-    if not @is_practice { progress.record(job, @work.setup()) }
+    if not @is_practice { @is_practice = not progress.record(job, @work.setup()) }
   }
 
   fn climb_up() {
@@ -33,7 +36,12 @@ view Visit(job: Job) {
   }
 
   if @is_on_roof {
-    <Rooftops job={job} work={edit @work} is_practice={@is_practice} on.climb_down={climb_down()}/>
+    <Rooftops
+      job={job}
+      work={edit @work}
+      is_practice={@is_practice or @is_debriefed}
+      on.climb_down={climb_down()}
+    />
   } else {
     <Debrief job={job} work={@work} is_practice={@is_practice} on.climb_up={climb_up()}/>
   }

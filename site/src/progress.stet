@@ -8,7 +8,8 @@ import ./rules/verdict
 live saved = storage.slot("logbook", Logbook())
 pub live book = @saved.value
 
-pub fn record(job: Job, setup: Setup) {
+// Returns false if the job has been debriefed before, even in a tab that this one hasn't heard.
+pub fn record(job: Job, setup: Setup) -> Bool {
   stars = verdict.stars(job.link, setup).count()
   @saved.change(it => it.record(job.lesson, job.number, stars))
 }

@@ -1,4 +1,4 @@
-import test_tabs { BrowserTab, css, open_tab }
+import test_tabs { BrowserTab, css, open_blank_tab, open_tab }
 import ./views/trainee { click_times, climb_down, mend_false_peak }
 
 with test_tabs
@@ -85,4 +85,26 @@ test "however a debriefed job is reached, it adds no stars and the first debrief
   expect again.count(css(".earned")) == 3 and again.texts(css(".note")) == [practice_note]
   again.reload()
   expect again.texts(css("nav .won")) == ["★★☆"]
+}
+
+test "a logbook from before debriefs were kept has its stars and its next job, and no debriefs" {
+  tab = open_blank_tab()
+  tab.store(:local, "logbook", `{"entries":{"ridge":{"stars":2,"next_job":6}}}`)
+  tab.visit("/?lesson=ridge&job=5")
+  expect not is_practice_roof(tab)
+  tab.visit("/")
+  expect tab.texts(css("nav .stars")) == ["☆☆☆", "☆☆☆", "☆☆☆", "★★☆", "☆☆☆", "☆☆☆"]
+  tab.click(css("nav a", showing: "The ridge"))
+  expect tab.address() == "/?lesson=ridge&job=6"
+}
+
+test "a browser that can't save says so, and remembers a debrief while the page is open" {
+  set_time_limit(120s)
+  tab = open_tab("/?lesson=ridge&job=4")
+  tab.set_storage_full(true)
+  climb_down(tab)
+  expect tab.is_visible("Your changes couldn't be saved on this device.")
+  tab.click("Another like this")
+  tab.back()
+  expect is_practice_roof(tab)
 }

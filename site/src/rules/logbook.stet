@@ -4,12 +4,24 @@ import ./job { JobNumber, number_after }
 import ./lessons { Lesson }
 import ./verdict { StarCount }
 
-data Entry { stars: StarCount = 0, next_job: JobNumber = 1 }
+// `debriefed` has the jobs whose answers have been shown.
+data Entry { stars: StarCount = 0, next_job: JobNumber = 1, debriefed: Set<JobNumber> = Set() }
 Entry is Json
 
 // The entries are keyed by their lessons' names.
 pub type Logbook { entries: Map<Text, Entry> = Map() }
+  claim every method { keeps_all_of(old self, self) }
+
 pub Logbook is Json
+
+// No star is lost, and no debrief is forgotten.
+spec fn keeps_all_of(was: Logbook, now: Logbook) -> Bool {
+  every lesson: Lesson {
+    now.stars(lesson) >= was.stars(lesson) and every number: JobNumber {
+      if was.is_debriefed(lesson, number) { now.is_debriefed(lesson, number) }
+    }
+  }
+}
 
 pub fn Logbook.new() -> Logbook { Logbook {} }
 
@@ -18,18 +30,36 @@ fn Logbook.entry(self, lesson: Lesson) -> Entry { @entries.get(lesson.name) else
 pub fn Logbook.stars(self, lesson: Lesson) -> StarCount { @entry(lesson).stars }
 pub fn Logbook.next_job(self, lesson: Lesson) -> JobNumber { @entry(lesson).next_job }
 
-pub fn Logbook.record(edit self, lesson: Lesson, number: JobNumber, stars: StarCount) {
+pub fn Logbook.is_debriefed(self, lesson: Lesson, number: JobNumber) -> Bool {
+  @entry(lesson).debriefed.has(number)
+}
+
+// Records a debrief. Returns false if the job has had one before, which makes this one practice.
+pub fn Logbook.record(edit self, lesson: Lesson, number: JobNumber, stars: StarCount) -> Bool {
+  claim result == not old @is_debriefed(lesson, number)
+  claim if not result { identical(self, old self) }
+
   // A worse job never costs a star.
-  claim @stars(lesson) == max(old @stars(lesson), stars)
-  claim @next_job(lesson) == if number == 9999 { 1 } else { number + 1 }
+  claim if result { @stars(lesson) == max(old @stars(lesson), stars) }
+  claim if result {
+    @next_job(lesson) == if number == 9999 { 1 } else { number + 1 }
+  }
+
+  // This job is now debriefed, and no other has become so.
+  claim every other: JobNumber {
+    @is_debriefed(lesson, other) == (other == number or old @is_debriefed(lesson, other))
+  }
 
   // The other lessons are left as they were.
   claim every other: Lesson { other == lesson or @entry(other) == old @entry(other) }
 
-  @entries[lesson.name] = Entry {
-    stars: max(@stars(lesson), stars),
-    next_job: number_after(number),
-  }
+  if @is_debriefed(lesson, number) { return false }
+  var entry = @entry(lesson)
+  entry.stars = max(entry.stars, stars)
+  entry.next_job = number_after(number)
+  entry.debriefed.add(number)
+  @entries[lesson.name] = entry
+  true
 }
 
 // Whatever is recorded in between, a job's second debrief changes no lesson's stars.
@@ -42,19 +72,22 @@ pub proof fn a_job_earns_stars_only_once(
   second: StarCount,
 ) {
   spec before = book.after(lesson, number, first).after(between.0, between.1, between.2)
-  claim every other: Lesson { before.after(lesson, number, second).stars(other) == before.stars(other) }
+  claim every other: Lesson {
+    before.after(lesson, number, second).stars(other) == before.stars(other)
+  }
 }
 
-spec fn Logbook.after(self, lesson: Lesson, number: JobNumber, stars: StarCount) -> Logbook {
+fn Logbook.after(self, lesson: Lesson, number: JobNumber, stars: StarCount) -> Logbook {
   var book = self
-  book.record(lesson, number, stars)
+  _ = book.record(lesson, number, stars)
   book
 }
 
 test "each lesson keeps its best stars, and moves on from its latest job" {
   var book = Logbook()
-  book.record(:ridge, 4, 2)
-  book.record(:ridge, 5, 0)
+  expect book.record(:ridge, 4, 2)
+  expect book.record(:ridge, 5, 0)
+  expect not book.record(:ridge, 4, 3)
   expect book.stars(:ridge) == 2 and book.next_job(:ridge) == 6
   expect book.stars(:call_out) == 0 and book.next_job(:call_out) == 1
 }
