@@ -108,3 +108,39 @@ test "a browser that can't save says so, and remembers a debrief while the page 
   tab.back()
   expect is_practice_roof(tab)
 }
+
+fn debrief_each(tab: BrowserTab, lesson: Str, numbers: [Int]) {
+  for number in numbers {
+    tab.visit("/?lesson={lesson}&job={number}")
+    climb_down(tab)
+  }
+}
+
+fn expect_links(tab: BrowserTab, another: Int, lesson: Int) {
+  expect tab.attribute("Another like this", "href") == "?lesson=ridge&job={another}"
+  expect tab.attribute(css("nav [aria-current]"), "href") == "?lesson=ridge&job={lesson}"
+}
+
+test "the links skip debriefed jobs, and go on from 9999 to 1" {
+  set_time_limit(120s)
+  tab = open_blank_tab()
+  debrief_each(tab, "ridge", [13, 12])
+  expect_links(tab, 14, 14)
+  debrief_each(tab, "ridge", [1, 9999])
+  expect_links(tab, 2, 2)
+
+  // Practice doesn't move the lesson's link, while another job counts on from the one just done.
+  debrief_each(tab, "ridge", [12])
+  expect_links(tab, 14, 2)
+}
+
+test "the next lesson opens at a job that hasn't been debriefed" {
+  set_time_limit(120s)
+  tab = open_blank_tab()
+  debrief_each(tab, "both_ends", [2, 1])
+  tab.visit("/?lesson=false_peak&job=1")
+  mend_false_peak(tab)
+  climb_down(tab)
+  tab.click("Next lesson")
+  expect tab.address() == "/?lesson=both_ends&job=3" and not is_practice_roof(tab)
+}

@@ -7,7 +7,7 @@ import ./lessons { Lesson }
 import ./link { Link }
 import ./places { Route, routes }
 
-const last_number = 9999
+pub const last_number = 9999
 
 pub type JobNumber = Int where 1 <= it <= last_number
 

@@ -1,10 +1,10 @@
 // What a trainee has done in each lesson.
 import json { Json }
-import ./job { JobNumber, number_after }
+import ./job { JobNumber, last_number, number_after }
 import ./lessons { Lesson }
 import ./verdict { StarCount }
 
-// `debriefed` has the jobs whose answers have been shown.
+// `debriefed` has the jobs whose answers have been shown, and `next_job` may be one of them.
 data Entry { stars: StarCount = 0, next_job: JobNumber = 1, debriefed: Set<JobNumber> = Set() }
 Entry is Json
 
@@ -28,10 +28,40 @@ pub fn Logbook.new() -> Logbook { Logbook {} }
 fn Logbook.entry(self, lesson: Lesson) -> Entry { @entries.get(lesson.name) else Entry {} }
 
 pub fn Logbook.stars(self, lesson: Lesson) -> StarCount { @entry(lesson).stars }
-pub fn Logbook.next_job(self, lesson: Lesson) -> JobNumber { @entry(lesson).next_job }
 
 pub fn Logbook.is_debriefed(self, lesson: Lesson, number: JobNumber) -> Bool {
   @entry(lesson).debriefed.has(number)
+}
+
+// Returns the first job that hasn't been debriefed, counting on from `start`, with 1 after 9999.
+pub fn Logbook.fresh_job(self, lesson: Lesson, start: JobNumber) -> JobNumber {
+  spec any_left = any number: JobNumber { not @is_debriefed(lesson, number) }
+  claim if any_left { not @is_debriefed(lesson, result) } else { result == start }
+
+  // No fresh job is passed over.
+  claim every number: JobNumber {
+    if places_after(start, number) < places_after(start, result) { @is_debriefed(lesson, number) }
+  }
+
+  debriefed = @entry(lesson).debriefed
+  for number in start..=last_number {
+    if not debriefed.has(number) { return number }
+  }
+
+  for number in 1..start {
+    if not debriefed.has(number) { return number }
+  }
+
+  start
+}
+
+spec fn places_after(start: JobNumber, number: JobNumber) -> Int {
+  (number - start).floor_mod(9999)
+}
+
+// Returns the job that the lesson's link leads to.
+pub fn Logbook.next_job(self, lesson: Lesson) -> JobNumber {
+  @fresh_job(lesson, @entry(lesson).next_job)
 }
 
 // Records a debrief. Returns false if the job has had one before, which makes this one practice.
@@ -42,7 +72,7 @@ pub fn Logbook.record(edit self, lesson: Lesson, number: JobNumber, stars: StarC
   // A worse job never costs a star.
   claim if result { @stars(lesson) == max(old @stars(lesson), stars) }
   claim if result {
-    @next_job(lesson) == if number == 9999 { 1 } else { number + 1 }
+    @entry(lesson).next_job == if number == 9999 { 1 } else { number + 1 }
   }
 
   // This job is now debriefed, and no other has become so.
@@ -90,4 +120,16 @@ test "each lesson keeps its best stars, and moves on from its latest job" {
   expect not book.record(:ridge, 4, 3)
   expect book.stars(:ridge) == 2 and book.next_job(:ridge) == 6
   expect book.stars(:call_out) == 0 and book.next_job(:call_out) == 1
+}
+
+test "the last fresh job is found, and once it's gone the count stays where it began" {
+  var entry = Entry { next_job: 8 }
+  for number in 1..=9999 {
+    if number != 7 { entry.debriefed.add(number) }
+  }
+
+  var book = Logbook { entries: Map.of([entry], it => ("ridge", it)) }
+  expect book.next_job(:ridge) == 7
+  expect book.record(:ridge, 7, 0)
+  expect book.next_job(:ridge) == 8 and book.fresh_job(:ridge, 500) == 500
 }

@@ -65,11 +65,12 @@ pub view Debrief(job: Job, work: Attempt, is_practice: Bool, on.climb_up) {
 
 view NextJobs(job: Job, passed: Bool) {
   next = if passed { job.lesson.next() } else { none }
+  another = progress.book.fresh_job(job.lesson, number_after(job.number))
 
   <a
     class="button"
     class.primary={next is none}
-    href="?lesson={job.lesson.name}&job={number_after(job.number)}"
+    href="?lesson={job.lesson.name}&job={another}"
   >
     "Another like this"
   </a>
