@@ -7,11 +7,17 @@ import ./rules/lessons { Lesson }
 import ./views/debrief { Debrief }
 import ./views/rooftops { Rooftops }
 
-view Trainer(lesson: Lesson = :first_signal, job: JobNumber = 1) at "/" {
-  live current = Job(lesson, job)
-
+view Trainer(lesson: Lesson = :first_signal, job: JobNumber? = none) at "/" {
   <title>"{lesson.title} · Aiming a Wireless Dish"</title>
-  <Visit key="{lesson.name} {job}" job={@current}/>
+  <OpenJob key="{lesson.name} {job else 0}" lesson={lesson} number={job}/>
+}
+
+// With no number, this opens the job that the lesson's link leads to. It chooses just once, since
+// the link moves on at any tab's debrief.
+view OpenJob(lesson: Lesson, number: JobNumber?) {
+  var job = Job(lesson, number else progress.book.next_job(lesson))
+
+  <Visit job={@job}/>
 }
 
 // This keeps the work on one job, and starts over with the next.

@@ -96,6 +96,8 @@ test "a logbook from before debriefs were kept has its stars and its next job, a
   expect tab.texts(css("nav .stars")) == ["☆☆☆", "☆☆☆", "☆☆☆", "★★☆", "☆☆☆", "☆☆☆"]
   tab.click(css("nav a", showing: "The ridge"))
   expect tab.address() == "/?lesson=ridge&job=6"
+  tab.visit("/?lesson=ridge")
+  expect tab.has_text(css(".note"), "Job 6 ·")
 }
 
 test "a browser that can't save says so, and remembers a debrief while the page is open" {
@@ -143,4 +145,21 @@ test "the next lesson opens at a job that hasn't been debriefed" {
   climb_down(tab)
   tab.click("Next lesson")
   expect tab.address() == "/?lesson=both_ends&job=3" and not is_practice_roof(tab)
+}
+
+test "the bare address opens the next job, and stays with the one that it opened" {
+  set_time_limit(120s)
+  tab = open_tab("/")
+  expect tab.has_text(css(".note"), "Job 1 ·")
+  climb_down(tab)
+  expect tab.texts(css(".note")) == ["First signal, job 1"]
+  tab.visit("/")
+  expect tab.has_text(css(".note"), "Job 2 ·") and not is_practice_roof(tab)
+
+  // Another tab moves the lesson's link on, in the middle of this one's search.
+  tab.press("r")
+  debrief_each(open_blank_tab(), "first_signal", [7])
+  expect tab.has_text(css(".note"), "Job 2 ·") and tab.texts(css(".near .setting"))[2] == "4 m"
+  tab.reload()
+  expect tab.has_text(css(".note"), "Job 8 ·")
 }
