@@ -60,3 +60,27 @@ test "every screen starts at its top, in any window and wherever the last was sc
     expect_top(tab)
   }
 }
+
+fn lesson_link(title: Str) -> Text { css("nav a", showing: title) }
+
+fn expect_ridge_search(tab: BrowserTab) {
+  expect tab.count(css("dialog")) == 0 and tab.address() == "/?lesson=ridge&job=12"
+  expect tab.has_text(css(".title"), "The ridge Job 12 ·")
+  expect tab.texts(css(".near .setting"))[2] == "4 m"
+}
+
+test "the open lesson's link keeps the search, and another's asks first once there is one" {
+  tab = open_tab("/?lesson=ridge&job=12")
+  tab.press("r")
+  tab.click(lesson_link("The ridge"))
+  expect_ridge_search(tab)
+  tab.click(lesson_link("Call-out"))
+  tab.press("r")
+  tab.click("Stay")
+  expect_ridge_search(tab)
+  tab.click(lesson_link("Call-out"))
+  tab.click("Leave")
+  expect tab.has_text(css(".title"), "Call-out Job 1 ·")
+  tab.click(lesson_link("Both ends"))
+  expect tab.has_text(css(".title"), "Both ends Job 1 ·")
+}
