@@ -1,4 +1,5 @@
 import test_tabs { BrowserTab, css, open_blank_tab, open_tab, wait }
+import ../rules/lessons { Lesson }
 import ./trainee { climb_down, mend_false_peak }
 
 with test_tabs
@@ -83,4 +84,36 @@ test "the open lesson's link keeps the search, and another's asks first once the
   expect tab.has_text(css(".title"), "Call-out Job 1 ·")
   tab.click(lesson_link("Both ends"))
   expect tab.has_text(css(".title"), "Both ends Job 1 ·")
+}
+
+// This is what a search leaves on the roof. The page's own count of steps is read in the debrief.
+fn search(tab: BrowserTab) -> (Text, List<Text>, Int) {
+  (tab.address(), tab.texts(css("h1, .note, .setting, .key-hint")), tab.count(css(".mark")))
+}
+
+test "no link on the roof loses a search, unless the trainee chooses to leave" {
+  set_time_limit(120s)
+  tab = open_tab(each("/", "/?lesson=ridge", "/?lesson=call_out&job=12"))
+
+  // The dish ends where it began, so only the search is at stake.
+  for key in ["2", "left", "right"] { tab.press(key) }
+  before = search(tab)
+  expect tab.count(css("a")) == Lesson.all.size
+  for lesson in Lesson.all {
+    link = lesson_link(lesson.title)
+    is_open = tab.attribute(link, "aria-current") == "page"
+    for by_pointer in [true, false] {
+      if by_pointer { tab.click(link) } else { tab.press_in(link, "enter") }
+      expect tab.count(css("dialog")) == if is_open { 0 } else { 1 }
+      if not is_open {
+        for key in ["1", "r", "l", "l", "left", "up"] { tab.press(key) }
+        if by_pointer { tab.click("Stay") } else { tab.press("escape") }
+      }
+
+      expect search(tab) == before
+    }
+  }
+
+  climb_down(tab)
+  expect tab.texts(css(".position")) == ["Step 2 of 2"]
 }
