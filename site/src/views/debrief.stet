@@ -75,7 +75,7 @@ view NextJobs(job: Job, passed: Bool) {
     "Another like this"
   </a>
   if next is some(lesson) {
-    <a class="button primary" href="?lesson={lesson.name}&job={progress.book.next_job(lesson)}">
+    <a class="button primary" href={progress.lesson_link(lesson)}>
       "Next lesson"
     </a>
   }

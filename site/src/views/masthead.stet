@@ -3,7 +3,8 @@ import icons { Icon }
 import ../progress
 import ../rules/lessons { Lesson }
 
-pub view Masthead(current: Lesson) {
+// `on.follow` hears a click that would take this tab to a lesson, and may prevent that.
+pub view Masthead(current: Lesson, on.follow: (Lesson, PointerEvent)) {
   // Each screen draws this and then takes the focus, which would scroll it out of sight.
   <header class="masthead" on.mount={Window.scroll("html", 0, 0)}>
     <span class="name"><Icon name={icons.satellite_dish}/>"Aiming a Wireless Dish"</span>
@@ -11,8 +12,9 @@ pub view Masthead(current: Lesson) {
       for lesson in Lesson.all {
         stars = progress.book.stars(lesson)
         <a
-          href="?lesson={lesson.name}&job={progress.book.next_job(lesson)}"
+          href={progress.lesson_link(lesson)}
           aria-current={if lesson == current { "page" }}
+          on.click={if not opens_elsewhere(event) { on.follow((lesson, event)) }}
         >
           {lesson.title}
           <span class="stars" class.won={stars > 0} role="img" aria-label="{stars} of 3 stars">
@@ -23,3 +25,5 @@ pub view Masthead(current: Lesson) {
     </nav>
   </header>
 }
+
+fn opens_elsewhere(click: PointerEvent) -> Bool { click.ctrl or click.meta or click.shift }

@@ -1,6 +1,6 @@
 import test_tabs { BrowserTab, css, open_blank_tab, open_tab, wait }
 import ../rules/lessons { Lesson }
-import ./trainee { climb_down, mend_false_peak }
+import ./trainee { climb_down, mend_false_peak, open_job }
 
 with test_tabs
 
@@ -62,28 +62,28 @@ test "every screen starts at its top, in any window and wherever the last was sc
   }
 }
 
-fn lesson_link(title: Str) -> Text { css("nav a", showing: title) }
+fn link_to(title: Str) -> Text { css("nav a", showing: title) }
 
 fn expect_ridge_search(tab: BrowserTab) {
   expect tab.count(css("dialog")) == 0 and tab.address() == "/?lesson=ridge&job=12"
-  expect tab.has_text(css(".title"), "The ridge Job 12 ·")
+  expect open_job(tab) == "The ridge, Job 12"
   expect tab.texts(css(".near .setting"))[2] == "4 m"
 }
 
 test "the open lesson's link keeps the search, and another's asks first once there is one" {
   tab = open_tab("/?lesson=ridge&job=12")
   tab.press("r")
-  tab.click(lesson_link("The ridge"))
+  tab.click(link_to("The ridge"))
   expect_ridge_search(tab)
-  tab.click(lesson_link("Call-out"))
+  tab.click(link_to("Call-out"))
   tab.press("r")
   tab.click("Stay")
   expect_ridge_search(tab)
-  tab.click(lesson_link("Call-out"))
+  tab.click(link_to("Call-out"))
   tab.click("Leave")
-  expect tab.has_text(css(".title"), "Call-out Job 1 ·")
-  tab.click(lesson_link("Both ends"))
-  expect tab.has_text(css(".title"), "Both ends Job 1 ·")
+  expect open_job(tab) == "Call-out, Job 1"
+  tab.click(link_to("Both ends"))
+  expect open_job(tab) == "Both ends, Job 1"
 }
 
 // This is what a search leaves on the roof. The page's own count of steps is read in the debrief.
@@ -100,7 +100,7 @@ test "no link on the roof loses a search, unless the trainee chooses to leave" {
   before = search(tab)
   expect tab.count(css("a")) == Lesson.all.size
   for lesson in Lesson.all {
-    link = lesson_link(lesson.title)
+    link = link_to(lesson.title)
     is_open = tab.attribute(link, "aria-current") == "page"
     for by_pointer in [true, false] {
       if by_pointer { tab.click(link) } else { tab.press_in(link, "enter") }
@@ -116,4 +116,58 @@ test "no link on the roof loses a search, unless the trainee chooses to leave" {
 
   climb_down(tab)
   expect tab.texts(css(".position")) == ["Step 2 of 2"]
+}
+
+test "the open lesson's link keeps the job before any step, too" {
+  tab = open_tab("/?lesson=ridge&job=12")
+  tab.click(link_to("The ridge"))
+  expect open_job(tab) == "The ridge, Job 12" and tab.count(css("dialog")) == 0
+}
+
+test "in practice and in the debrief, the links work at once" {
+  set_time_limit(120s)
+  (title, opened) = each(("The ridge", "The ridge, Job 13"), ("Call-out", "Call-out, Job 1"))
+  tab = open_tab("/?lesson=ridge&job=12")
+  tab.press("r")
+  climb_down(tab)
+  tab.click(link_to(title))
+  expect open_job(tab) == opened
+  tab.back()
+  expect tab.has_text(css(".story"), "This is practice")
+  tab.press("r")
+  tab.click(link_to(title))
+  expect open_job(tab) == opened
+}
+
+test "the question begins on Stay, and the keys are off until it's answered, wherever the focus is" {
+  set_time_limit(120s)
+  tab = open_tab("/?lesson=ridge&job=12")
+  tab.press("r")
+  tab.click(link_to("Call-out"))
+  expect tab.is_focused("Stay")
+  tab.point_at(css("dialog"), 20.0, 20.0)
+  tab.pointer_down()
+  tab.pointer_up()
+  for _ in 0..4 {
+    tab.press("r")
+    tab.press("tab")
+  }
+
+  tab.press("escape")
+  expect_ridge_search(tab)
+  tab.press("r")
+  expect tab.texts(css(".near .setting"))[2] == "5 m"
+}
+
+test "Back and a reload drop the search unasked, even while the question is up" {
+  tab = open_tab("/")
+  tab.click(link_to("The ridge"))
+  tab.press("r")
+  tab.reload()
+  expect tab.texts(css(".near .setting"))[2] == "3 m"
+  tab.press("r")
+  if each(false, true) { tab.click(link_to("Call-out")) }
+  tab.back()
+  expect open_job(tab) == "First signal, Job 1" and tab.count(css("dialog")) == 0
+  expect tab.browser_messages().is_empty()
 }

@@ -1,9 +1,13 @@
 // The screen where the trainee works, with both roofs and the meter.
+import router
+import widgets/dialog
 import widgets/shortcuts
+import ../progress
 import ../rules/attempt { Attempt }
 import ../rules/chalk { Chalk }
 import ../rules/controls { Dish, End, Move }
 import ../rules/job { Job }
+import ../rules/lessons { Lesson }
 import ../rules/meter { Meter }
 import ../rules/units { dbm }
 import ./banner { Banner }
@@ -57,11 +61,35 @@ pub view Rooftops(job: Job, edit work: Attempt, is_practice: Bool, on.climb_down
   }
 
   fn press(event: KeyEvent) {
+    if ask_to_leave.running { return }
     pressed = @keyboard.press(event, keys.commands) else return
     match pressed {
       :go_to(end) => @active = end
       :nudge(move) => nudge(@active, move)
     }
+  }
+
+  fn protect_search(lesson: Lesson, click: PointerEvent) {
+    if is_practice { return }
+    if lesson == job.lesson {
+      click.prevent_default()
+    } else if @work.steps() > 0 {
+      click.prevent_default()
+      ask_to_leave(lesson)
+    }
+  }
+
+  action ask_to_leave(lesson: Lesson) {
+    skip if running
+
+    is_leaving = await dialog.confirm(
+      "Leave this job?",
+      detail: "Your search on job {job.number} will be lost.",
+      accept: "Leave",
+      decline: "Stay",
+      is_destructive: true,
+    )
+    if is_leaving { router.push(progress.lesson_link(lesson)) }
   }
 
   task swing_dish {
@@ -84,7 +112,7 @@ pub view Rooftops(job: Job, edit work: Attempt, is_practice: Bool, on.climb_down
 
   // The masthead is inside this, so that the keys work with the focus on one of its links too.
   <div on.keydown={press(event)}>
-    <Masthead current={job.lesson}/>
+    <Masthead current={job.lesson} on.follow={protect_search(value.0, value.1)}/>
     <main class="workbench" tabindex="-1" autofocus>
       <Banner
         title={job.lesson.title}
@@ -116,5 +144,6 @@ pub view Rooftops(job: Job, edit work: Attempt, is_practice: Bool, on.climb_down
         </section>
       </div>
     </main>
+    <dialog.ConfirmDialog/>
   </div>
 }

@@ -12,6 +12,11 @@ pub fn settled_signal(tab: BrowserTab) -> F64 {
     else panic("the meter hasn't settled")
 }
 
+// Returns the job whose roof is showing, as in "The ridge, Job 12".
+pub fn open_job(tab: BrowserTab) -> Text {
+  "{tab.texts(css("h1"))[0]}, {tab.texts(css(".note"))[0].cut_text(" ·").0}"
+}
+
 pub fn climb_down(tab: BrowserTab) { tab.click("Lock off and climb down") }
 
 // In the first false peak job, the far dish is tilted ten steps too high.
