@@ -1,5 +1,5 @@
-import test_tabs { css, open_tab, wait }
-import ./views/trainee { climb_down, mend_false_peak }
+import test_tabs { BrowserTab, css, open_blank_tab, open_tab, wait }
+import ./views/trainee { climb_down, mend_false_peak, open_job }
 
 with test_tabs
 
@@ -12,8 +12,34 @@ test "the first lesson says which dish is the trainee's" {
   expect open_tab("/").has_text(css(".story"), "aimed the Tigoni dish, so Limuru is yours.")
 }
 
-test "an address that makes no sense leads to the first job" {
-  expect open_tab("/?lesson=roof&job=0").has_text(css(".title"), "Job 1 ·")
+const lesson_slip: Text = "The lesson is wrong. It must be one of these, in small letters: "
+  + "first_signal, false_peak, both_ends, ridge, old_survey, call_out."
+
+const job_slip: Text = "The job is wrong. It must be a number from 1 to 9999."
+
+fn expect_no_job(tab: BrowserTab, slips: [Text]) {
+  expect tab.texts(css("h1")) == ["There's no job at this address"]
+  expect tab.texts(css(".slip")) == slips and tab.count(css(".bench")) == 0
+}
+
+test "a slip in the address opens no job, and says what's wrong" {
+  tab = open_blank_tab()
+  tab.visit("/?lesson=Ridge&job=12")
+  expect_no_job(tab, [lesson_slip])
+  for job in ["l2", "0", "10000", ""] {
+    tab.visit("/?lesson=ridge&job={job}")
+    expect_no_job(tab, [job_slip])
+  }
+
+  tab.visit("/?lesson=roof&job=0")
+  expect_no_job(tab, [lesson_slip, job_slip])
+  tab.visit("/?lesson=ridge&job=12&from=chat")
+  expect open_job(tab) == "The ridge, Job 12"
+  tab.visit("/?job=12")
+  expect open_job(tab) == "First signal, Job 12"
+}
+
+test "an unknown path leads to the first lesson" {
   tab = open_tab("/nowhere")
   tab.click("Start with the first lesson")
   expect tab.texts(css("h1")) == ["First signal"]
