@@ -39,6 +39,53 @@ test "a slip in the address opens no job, and says what's wrong" {
   expect open_job(tab) == "First signal, Job 12"
 }
 
+// Each part of an address is paired with what it names, or with none if it's a slip.
+const lesson_parts: List<(Text, Text?)> = [
+  ("", "First signal"),
+  ("&lesson=first_signal", "First signal"),
+  ("&lesson=old_survey", "The old survey"),
+  ("&lesson=call%5Fout", "Call-out"),
+  ("&lesson=", none),
+  ("&lesson", none),
+  ("&lesson=RIDGE", none),
+  ("&lesson=ridge.", none),
+  ("&lesson=ridge%20", none),
+  ("&lesson=old-survey", none),
+  ("&lesson=3", none),
+  ("&lesson=%E0", none),
+]
+
+const job_parts: List<(Text, Int?)> = [
+  ("", 1),
+  ("&job=2", 2),
+  ("&job=012", 12),
+  ("&job=9999", 9999),
+  ("&job=", none),
+  ("&job", none),
+  ("&job=-12", none),
+  ("&job=12.", none),
+  ("&job=1+2", none),
+  ("&job=1e1", none),
+  ("&job=0x10", none),
+  ("&job=18446744073709551628", none),
+  ("&job=%", none),
+]
+
+test "an address opens just the job that it names, or says which parts are wrong" {
+  set_time_limit(120s)
+  (lesson_part, title) = lesson_parts[each(0..lesson_parts.size)]
+  tab = open_blank_tab()
+  for (job_part, number) in job_parts {
+    tab.visit("/?from=chat{job_part}{lesson_part}")
+    match (title, number) {
+      (some(name), some(job)) => expect open_job(tab) == "{name}, Job {job}"
+      (some(_), none) => expect_no_job(tab, [job_slip])
+      (none, some(_)) => expect_no_job(tab, [lesson_slip])
+      (none, none) => expect_no_job(tab, [lesson_slip, job_slip])
+    }
+  }
+}
+
 test "an unknown path leads to the first lesson" {
   tab = open_tab("/nowhere")
   tab.click("Start with the first lesson")
