@@ -1,15 +1,25 @@
 // A trainer for aiming both ends of a rooftop radio link. The address names the job, so that a
 // whole class can be given the same one.
+import router
 import ./progress
+import ./rules/address
 import ./rules/attempt { Attempt }
 import ./rules/job { Job, JobNumber }
 import ./rules/lessons { Lesson }
 import ./views/debrief { Debrief }
+import ./views/no_job { NoJob }
 import ./views/rooftops { Rooftops }
 
-view Trainer(lesson: Lesson = :first_signal, job: JobNumber? = none) at "/" {
-  <title>"{lesson.title} · Aiming a Wireless Dish"</title>
-  <OpenJob key="{lesson.name} {job else 0}" lesson={lesson} number={job}/>
+// The router would give a parameter that it can't read its default, so this reads the words itself.
+view Trainer() at "/" {
+  match address.read(router.query("lesson"), router.query("job")) {
+    :names(lesson, number) => <OpenJob
+      key="{lesson.name} {number else 0}"
+      lesson={lesson}
+      number={number}
+    />
+    :wrong(slips) => <NoJob slips={slips}/>
+  }
 }
 
 // With no number, this opens the job that the lesson's link leads to. It chooses just once, since
@@ -17,6 +27,7 @@ view Trainer(lesson: Lesson = :first_signal, job: JobNumber? = none) at "/" {
 view OpenJob(lesson: Lesson, number: JobNumber?) {
   var job = Job(lesson, number else progress.book.next_job(lesson))
 
+  <title>"{lesson.title} · Aiming a Wireless Dish"</title>
   <Visit job={@job}/>
 }
 

@@ -86,6 +86,22 @@ test "an address opens just the job that it names, or says which parts are wrong
   }
 }
 
+test "an address with a slip offers each lesson's next job" {
+  set_time_limit(120s)
+  tab = open_tab("/?lesson=ridge&job=4")
+  climb_down(tab)
+  tab.visit("/?lesson=Ridge&job=12")
+  expect tab.title() == "No such job · Aiming a Wireless Dish"
+  expect tab.texts(css("a"))
+    == ["First signal", "The false peak", "Both ends", "The ridge", "The old survey", "Call-out"]
+  tab.click("The ridge")
+  expect open_job(tab) == "The ridge, Job 5" and tab.title() == "The ridge · Aiming a Wireless Dish"
+  tab.back()
+  expect_no_job(tab, [lesson_slip])
+  tab.click("Call-out")
+  expect open_job(tab) == "Call-out, Job 1"
+}
+
 test "an unknown path leads to the first lesson" {
   tab = open_tab("/nowhere")
   tab.click("Start with the first lesson")
