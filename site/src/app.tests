@@ -12,6 +12,12 @@ test "the first lesson says which dish is the trainee's" {
   expect open_tab("/").has_text(css(".story"), "aimed the Tigoni dish, so Limuru is yours.")
 }
 
+test "Call-out warns that wind can fool the average, and says when to stop" {
+  tab = open_tab("/?lesson=call_out")
+  expect tab.has_text(css(".story"), "wind can fool even the average at the edge of the green")
+  expect tab.has_text(css(".story"), "until the average is within 1 dB of expected")
+}
+
 const lesson_slip: Text = "The lesson is wrong. It must be one of these, in small letters: "
   + "first_signal, false_peak, both_ends, ridge, old_survey, call_out."
 
