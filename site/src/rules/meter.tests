@@ -1,3 +1,4 @@
+import random
 import ./controls { Dish }
 import ./lessons { Lesson }
 import ./samples { off_by, sample_link }
@@ -64,4 +65,37 @@ test "readings that are just 1 dB apart are steady, and no wider ones" {
   var meter = Meter.showing(off_by(0, 0), -500)
   for _ in 0..14 { meter.record(off_by(0, 0), -500 - spread) }
   expect meter.settled()?.is_steady == (spread == 10)
+}
+
+// Returns how far short of expected a briefing lets the average be. If it gives no figure, a
+// trainee goes by the green.
+fn advised_shortfall(briefing: Str) -> Int {
+  10 * (briefing.cut_text("the average is within ").1?.cut_text(" dB").0.to_int() else 3)
+}
+
+test "a trainee who stops where Call-out's briefing says has a link that passes" {
+  job = Job(:call_out, each(1..=6))
+  goal = job.link.expected - advised_shortfall(job.lesson.briefing(job.route))
+  known = job.link.known
+  var rng = random.new(job.number), stops = 0
+  for _ in 0..200 {
+    // These setups are on both sides of the pass mark, and the tall masts sway the most.
+    var setup = copy known
+    setup.near.pan += rng.between(-3, 3)
+    setup.near.tilt += rng.between(-2, 2)
+    setup.far.pan += rng.between(-2, 2)
+    setup.near.mast = rng.between(known.near.mast - 1, 15)
+    setup.far.mast = rng.between(known.far.mast - 1, 15)
+
+    var meter = Meter(job, setup)
+    for _ in 0..60 {
+      meter.take_reading(job, setup, rng.below(101) - rng.below(101))
+      if meter.settled() is some(settled) and settled.average >= goal {
+        expect job.link.signal(setup) >= job.link.pass_mark()
+        stops += 1
+      }
+    }
+  }
+
+  expect stops > 100
 }
