@@ -38,7 +38,8 @@ pub fn Lesson.briefing(self, route: Route) -> Text {
       """
     :call_out => """
       A storm came through last night, and it's still blowing. Nobody knows what's wrong, or how
-      old the survey is. Trust the meter's average, and not its peak.
+      old the survey is. Ignore the meter's peak. The wind can fool even the average at the edge of
+      the green, so go on until the average is within 1 dB of expected.
       """
   }
 
