@@ -1,6 +1,7 @@
 // A trainer for aiming both ends of a rooftop radio link. The address names the job, so that a
 // whole class can be given the same one.
 import router
+import ./beeper { Speaker, WebAudio }
 import ./progress
 import ./rules/address
 import ./rules/attempt { Attempt }
@@ -9,6 +10,8 @@ import ./rules/lessons { Lesson }
 import ./views/debrief { Debrief }
 import ./views/no_job { NoJob }
 import ./views/rooftops { Rooftops }
+
+with Speaker = WebAudio {}
 
 // The router would give a parameter that it can't read its default, so this reads the words itself.
 view Trainer() at "/" {

@@ -16,10 +16,23 @@ fn pitch(shortfall: Int) -> F64 { max(1320.0 * (F64(-shortfall) / 200.0).exp2(),
 
 expect [0, 200, 400, 1000].map(pitch) == [1320.0, 660.0, 330.0, 80.0]
 
-pub fn beep(shortfall: Int) {
+pub fn beep(shortfall: Int) { Speaker.play(pitch(shortfall)) }
+
+// The notes go through a port, so that a test can hear them.
+pub port Speaker {
+  play(hertz: F64)
+}
+
+pub data WebAudio {}
+
+pub WebAudio is Speaker {
+  fn play(self, hertz: F64) { play_tone(hertz) }
+}
+
+fn play_tone(hertz: F64) {
   context = @audio else return
   now = context.current_time
-  tone = OscillatorNode(context, frequency: pitch(shortfall), type: :triangle)
+  tone = OscillatorNode(context, frequency: hertz, type: :triangle)
   volume = GainNode(context)
   volume.gain.set_value_at_time(0.12, now)
   volume.gain.exponential_ramp_to_value_at_time(0.001, now + 0.14)

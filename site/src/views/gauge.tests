@@ -1,4 +1,5 @@
 import test_tabs { css, open_tab, wait }
+import ../beeper { Speaker }
 import ../rules/job { Job }
 import ../rules/lessons { Lesson }
 import ./trainee { click_times, mend_false_peak, settled_signal }
@@ -33,6 +34,34 @@ test "the beeper starts off, and stays on from one job to the next" with test_ta
   wait(500ms)
   tab.click(css("nav a:last-child"))
   expect tab.attribute("Beeper", "aria-pressed") == "true"
+}
+
+type Ear { notes: List<F64> = [] }
+
+Ear is Speaker {
+  fn play(edit self, hertz: F64) { @notes.push(hertz) }
+}
+
+test "the beeper's note follows the signal down, while the peak stays where it was"
+    with test_tabs, Speaker = Ear {} {
+  set_time_limit(120s)
+  tab = open_tab("/?lesson=false_peak&job=1")
+  tab.click("Beeper")
+  mend_false_peak(tab)
+  Speaker.notes.clear()
+  wait(1s)
+  expect Speaker.notes.size >= 5 and Speaker.notes.all(hertz => 1310.0 <= hertz <= 1330.0)
+
+  click_times(tab, "Tilt down at Kiserian", 7)
+  Speaker.notes.clear()
+  wait(1s)
+  expect Speaker.notes.size >= 5 and Speaker.notes.all(hertz => 625.0 <= hertz <= 650.0)
+  expect decibels(tab.texts(css(".figures dd"))[1]).is_near(-46.0, 0.21)
+
+  tab.click("Beeper")
+  Speaker.notes.clear()
+  wait(1s)
+  expect Speaker.notes.is_empty()
 }
 
 test "the needle follows the signal down, while the peak stays where it was" with test_tabs {
