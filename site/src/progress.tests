@@ -1,4 +1,5 @@
 import test_tabs { BrowserTab, css, open_blank_tab, open_tab }
+import ./rules/lessons { Lesson }
 import ./views/trainee { click_times, climb_down, mend_false_peak }
 
 with test_tabs
@@ -107,6 +108,7 @@ test "a browser that can't save says so, and remembers a debrief while the page 
   climb_down(tab)
   expect tab.is_visible("Your changes couldn't be saved on this device.")
   tab.click("Another like this")
+  climb_down(tab)
   tab.back()
   expect is_practice_roof(tab)
 }
@@ -162,4 +164,17 @@ test "the bare address opens the next job, and stays with the one that it opened
   expect tab.has_text(css(".note"), "Job 2 ·") and tab.texts(css(".near .setting"))[2] == "4 m"
   tab.reload()
   expect tab.has_text(css(".note"), "Job 8 ·")
+}
+
+test "with every job debriefed, the links lead to where their counts begin" {
+  set_time_limit(120s)
+  numbers = List.filled_by(9999, i => "{i + 1}").join(",")
+  entry = `{"stars":1,"next_job":6,"debriefed":[` + numbers + "]}"
+  entries = Lesson.all.map(lesson => "\"{lesson.name}\":{entry}").join(",")
+  tab = open_blank_tab()
+  tab.store(:local, "logbook", `{"entries":{` + entries + "}}")
+  tab.visit("/?lesson=ridge")
+  expect tab.has_text(css(".note"), "Job 6 ·") and is_practice_roof(tab)
+  climb_down(tab)
+  expect_links(tab, 7, 6)
 }

@@ -159,6 +159,18 @@ test "the question begins on Stay, and the keys are off until it's answered, whe
   expect tab.texts(css(".near .setting"))[2] == "5 m"
 }
 
+test "after Leave, the new job starts at its top, with the keys working" {
+  set_time_limit(120s)
+  tab = open_tab("/?lesson=ridge&job=12")
+  tab.resize(390, 700)
+  tab.press("r")
+  tab.click(link_to("Call-out"))
+  tab.click("Leave")
+  expect_top(tab)
+  tab.press("l")
+  expect open_job(tab) == "Call-out, Job 1" and tab.texts(css(".near .setting"))[2] == "2 m"
+}
+
 test "Back and a reload drop the search unasked, even while the question is up" {
   tab = open_tab("/")
   tab.click(link_to("The ridge"))
