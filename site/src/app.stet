@@ -40,8 +40,7 @@ view Visit(job: Job) {
   var is_on_roof = true
 
   // Once a debrief has shown the answer, more work on the same job is only practice. The roof goes
-  // by the logbook too. The debrief can't, since even the first one is in there by the time it
-  // shows.
+  // by the logbook too. The debrief can't, since the logbook has even the first one as it shows.
   var is_practice = false
   live is_debriefed = progress.book.is_debriefed(job.lesson, job.number)
 

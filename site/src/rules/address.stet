@@ -18,7 +18,12 @@ pub fn read(lesson_word: Str?, job_word: Str?) -> Address {
     }
   }
 
-  lesson = if lesson_word is some(word) { Lesson.from_name(word) } else { some(Lesson.first_signal) }
+  lesson = if lesson_word is some(word) {
+    Lesson.from_name(word)
+  } else {
+    some(Lesson.first_signal)
+  }
+
   number = if job_word is some(word) { read_number(word) } else { none }
   in_job = job_word is not none and number is none
   if lesson is some(named) and not in_job { return :names(named, number) }

@@ -107,6 +107,7 @@ pub proof fn a_job_earns_stars_only_once(
   }
 }
 
+// Only the claim above uses this, since a claim can't call a method that edits.
 fn Logbook.after(self, lesson: Lesson, number: JobNumber, stars: StarCount) -> Logbook {
   var book = self
   _ = book.record(lesson, number, stars)

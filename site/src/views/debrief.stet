@@ -67,16 +67,10 @@ view NextJobs(job: Job, passed: Bool) {
   next = if passed { job.lesson.next() } else { none }
   another = progress.book.fresh_job(job.lesson, number_after(job.number))
 
-  <a
-    class="button"
-    class.primary={next is none}
-    href="?lesson={job.lesson.name}&job={another}"
-  >
+  <a class="button" class.primary={next is none} href="?lesson={job.lesson.name}&job={another}">
     "Another like this"
   </a>
   if next is some(lesson) {
-    <a class="button primary" href={progress.lesson_link(lesson)}>
-      "Next lesson"
-    </a>
+    <a class="button primary" href={progress.lesson_link(lesson)}>"Next lesson"</a>
   }
 }
