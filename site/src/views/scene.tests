@@ -15,6 +15,13 @@ test "the profile shows a bare ridge in the way, but not a wooded one" {
   expect tab.count(css(".tree")) == 0
 }
 
+test "apart from the sites, the profile draws only clouds, the real ground and the beam" {
+  tab = open_tab("/?lesson=false_peak&job=1")
+  shapes = tab.count(css(".scene :is(path, polygon)"))
+  on_sites = tab.count(css(".site-near path, .site-far path"))
+  expect shapes - on_sites == tab.count(css(".cloud, .earth, .room"))
+}
+
 fn number(tab: BrowserTab, selector: Str, name: Str) -> F64 {
   tab.attribute(css(selector), name)?.to_float() else panic("{name} isn't a number")
 }

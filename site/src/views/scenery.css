@@ -1,6 +1,4 @@
 .cloud { fill: #fff; opacity: 0.6; }
-.mountain { fill: #a3b9c6; opacity: 0.4; }
-.foothills { fill: #a9bf9f; opacity: 0.45; }
 
 .tree line { stroke: #5b4632; stroke-width: 2; }
 .tree ellipse { fill: #2f6b4f; stroke: #24543e; }

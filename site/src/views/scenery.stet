@@ -1,5 +1,6 @@
 // The small drawings that the scene is made of. Each stands with its foot at (x, y).
 
+// There are no hills behind the profile, since a trainee would take them for ground on the path.
 pub view Sky(width: F64, height: F64) {
   <defs>
     <linearGradient id="sky" x1="0" y1="0" x2="0" y2="1">
@@ -11,13 +12,6 @@ pub view Sky(width: F64, height: F64) {
   <rect width={width} height={height} fill="url(#sky)"/>
   <Cloud x={width * 0.27} y={40.0}/>
   <Cloud x={width * 0.66} y={26.0}/>
-  <g transform="scale({width / 1200.0} 1)">
-    <path
-      class="mountain"
-      d="M0 205Q150 170 300 196T620 184L770 150L812 128L826 136L842 120L880 152Q1040 200 1200 186V270H0Z"
-    />
-    <path class="foothills" d="M0 226Q130 196 280 220T580 216T900 222T1200 206V270H0Z"/>
-  </g>
 }
 
 view Cloud(x: F64, y: F64) {
