@@ -1,16 +1,28 @@
-// What a trainee has done in each lesson.
+// What a trainee has done in each lesson and each sign-off test.
 import json { Json }
+import time { Date }
+import ./card { Card }
+import ./controls { End, Move }
 import ./job { JobNumber, last_number, number_after }
 import ./lessons { Lesson }
+import ./marks
+import ./sign_off { Name, RoofIndex, SignOff, tested_lessons }
 import ./verdict { StarCount }
 
 // `debriefed` has the jobs whose answers have been shown, and `next_job` may be one of them.
 data Entry { stars: StarCount = 0, next_job: JobNumber = 1, debriefed: Set<JobNumber> = Set() }
 Entry is Json
 
-// The entries are keyed by their lessons' names.
-pub type Logbook { entries: Map<Text, Entry> = Map() }
+// The entries are keyed by their lessons' names. The tests are kept with them, so that one save
+// both finishes a test and debriefs its jobs.
+pub type Logbook {
+  entries: Map<Text, Entry> = Map(),
+  pub readonly tests: Map<JobNumber, SignOff> = Map(),
+}
+  claim every number, sitting in @tests { sitting.number == number }
   claim every method { keeps_all_of(old self, self) }
+  claim every method { keeps_every_test(old self, self) }
+  claim every method { is_ready_only_if_earned(old self, self) }
 
 pub Logbook is Json
 
@@ -19,6 +31,27 @@ spec fn keeps_all_of(was: Logbook, now: Logbook) -> Bool {
   every lesson: Lesson {
     now.stars(lesson) >= was.stars(lesson) and every number: JobNumber {
       if was.is_debriefed(lesson, number) { now.is_debriefed(lesson, number) }
+    }
+  }
+}
+
+// No test is lost, none changes what's settled in it, and one that's practice stays so.
+spec fn keeps_every_test(was: Logbook, now: Logbook) -> Bool {
+  every number: JobNumber {
+    (if was.is_practice_test(number) { now.is_practice_test(number) })
+      and (if was.tests.get(number) is some(earlier) {
+        now.tests.get(number) is some(later) and later.continues(earlier)
+      })
+  }
+}
+
+// A test turns Ready only if it met both marks, and none of its jobs had been debriefed.
+spec fn is_ready_only_if_earned(was: Logbook, now: Logbook) -> Bool {
+  every number, sitting in now.tests {
+    if sitting.finish?.outcome == :ready and was.tests.get(number) != sitting {
+      marks.meets_both_marks(sitting.done_roofs()) and every lesson: Lesson {
+        lesson == :first_signal or not was.is_debriefed(lesson, number)
+      }
     }
   }
 }
@@ -33,23 +66,33 @@ pub fn Logbook.is_debriefed(self, lesson: Lesson, number: JobNumber) -> Bool {
   @entry(lesson).debriefed.has(number)
 }
 
-// Returns the first job that hasn't been debriefed, counting on from `start`, with 1 after 9999.
+fn Logbook.is_unfinished(self, number: JobNumber) -> Bool {
+  @tests.get(number) is some(sitting) and sitting.finish is none
+}
+
+// The links skip debriefed jobs, and those of a test that a debrief would spoil.
+spec fn Logbook.is_skipped(self, lesson: Lesson, number: JobNumber) -> Bool {
+  @is_debriefed(lesson, number) or (lesson != :first_signal and @is_unfinished(number))
+}
+
+// Returns the first job that isn't skipped, counting on from `start`, with 1 after 9999.
 pub fn Logbook.fresh_job(self, lesson: Lesson, start: JobNumber) -> JobNumber {
-  spec any_left = any number: JobNumber { not @is_debriefed(lesson, number) }
-  claim if any_left { not @is_debriefed(lesson, result) } else { result == start }
+  spec any_left = any number: JobNumber { not @is_skipped(lesson, number) }
+  claim if any_left { not @is_skipped(lesson, result) } else { result == start }
 
   // No fresh job is passed over.
   claim every number: JobNumber {
-    if places_after(start, number) < places_after(start, result) { @is_debriefed(lesson, number) }
+    if places_after(start, number) < places_after(start, result) { @is_skipped(lesson, number) }
   }
 
   debriefed = @entry(lesson).debriefed
+  is_tested = tested_lessons.has(lesson)
   for number in start..=last_number {
-    if not debriefed.has(number) { return number }
+    if not debriefed.has(number) and not (is_tested and @is_unfinished(number)) { return number }
   }
 
   for number in 1..start {
-    if not debriefed.has(number) { return number }
+    if not debriefed.has(number) and not (is_tested and @is_unfinished(number)) { return number }
   }
 
   start
@@ -80,8 +123,9 @@ pub fn Logbook.record(edit self, lesson: Lesson, number: JobNumber, stars: StarC
     @is_debriefed(lesson, other) == (other == number or old @is_debriefed(lesson, other))
   }
 
-  // The other lessons are left as they were.
+  // The other lessons and the tests are left as they were.
   claim every other: Lesson { other == lesson or @entry(other) == old @entry(other) }
+  claim identical(@tests, old @tests)
 
   if @is_debriefed(lesson, number) { return false }
   var entry = @entry(lesson)
@@ -90,6 +134,60 @@ pub fn Logbook.record(edit self, lesson: Lesson, number: JobNumber, stars: StarC
   entry.debriefed.add(number)
   @entries[lesson.name] = entry
   true
+}
+
+// A test that hasn't been begun counts as practice if it would be.
+pub fn Logbook.is_practice_test(self, number: JobNumber) -> Bool {
+  if @tests.get(number)?.finish is some(finish) { return finish.outcome == :practice }
+  tested_lessons.any(lesson => @is_debriefed(lesson, number))
+}
+
+// If another tab has begun the test already, its name stands.
+pub fn Logbook.begin(edit self, number: JobNumber, name: Name) {
+  claim @tests.get(number) == (old @tests.get(number) else SignOff(number, name))
+  claim identical(@entries, old @entries)
+
+  if not @tests.has(number) { @tests[number] = SignOff(number, name) }
+}
+
+pub fn Logbook.step(edit self, number: JobNumber, roof: RoofIndex, end: End, move: Move) {
+  claim identical(@entries, old @entries)
+
+  if edit @tests.get(number) is some(sitting) { sitting.step(roof, end, move) }
+}
+
+pub fn Logbook.lock_off(edit self, number: JobNumber, roof: RoofIndex) {
+  claim identical(@entries, old @entries)
+
+  if edit @tests.get(number) is some(sitting) { sitting.lock_off(roof) }
+}
+
+pub fn Logbook.hand_in(edit self, number: JobNumber, roof: RoofIndex, card: Card, day: Date) {
+  // Finishing debriefs the test's five jobs, and an earlier card debriefs none.
+  claim every lesson: Lesson {
+    finishes = old @is_unfinished(number) and not @is_unfinished(number)
+    every other: JobNumber {
+      @is_debriefed(lesson, other)
+        == (old @is_debriefed(lesson, other)
+          or (finishes and other == number and lesson != :first_signal))
+    }
+  }
+
+  // No lesson gets a star, and no lesson's link starts counting anywhere new.
+  claim every lesson: Lesson {
+    @stars(lesson) == old @stars(lesson) and @entry(lesson).next_job == old @entry(lesson).next_job
+  }
+
+  // The test's own debriefs don't make it practice.
+  claim @is_practice_test(number) == old @is_practice_test(number)
+
+  if not @is_unfinished(number) { return }
+  is_practice = @is_practice_test(number)
+  if edit @tests.get(number) is some(sitting) { sitting.hand_in(roof, card, day, is_practice) }
+  if @is_unfinished(number) { return }
+  for lesson in tested_lessons {
+    @entries.get_or_insert(lesson.name, Entry {}).debriefed.add(number)
+  }
 }
 
 // Whatever is recorded in between, a job's second debrief changes no lesson's stars.
