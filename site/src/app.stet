@@ -57,8 +57,9 @@ view Visit(job: Job) {
   if @is_on_roof {
     <Rooftops
       job={job}
-      work={edit @work}
+      work={@work}
       is_practice={@is_practice or @is_debriefed}
+      on.step={@work.step(value.0, value.1)}
       on.climb_down={climb_down()}
     />
   } else {

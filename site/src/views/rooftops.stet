@@ -5,7 +5,7 @@ import widgets/shortcuts
 import ../progress
 import ../rules/attempt { Attempt }
 import ../rules/chalk { Chalk }
-import ../rules/controls { Dish, End, Move }
+import ../rules/controls { Dish, End, Move, Setup }
 import ../rules/job { Job }
 import ../rules/lessons { Lesson }
 import ../rules/meter { Meter }
@@ -26,8 +26,8 @@ const swing_interval = 50ms
 const practice_briefing: Text = "This is practice, with the patterns showing, and earns no stars. "
   + "Swing through the rings, and see how the meter rises and dips on the way to the main beam."
 
-pub view Rooftops(job: Job, edit work: Attempt, is_practice: Bool, on.climb_down) {
-  var signal_meter = Meter(job, @work.setup())
+pub view Rooftops(job: Job, work: Attempt, is_practice: Bool, on.step: (End, Move), on.climb_down) {
+  var signal_meter = Meter(job, work.setup())
   var chalks = [Chalk(), Chalk()]
   var keyboard = shortcuts.Listener()
 
@@ -37,16 +37,18 @@ pub view Rooftops(job: Job, edit work: Attempt, is_practice: Bool, on.climb_down
   // A dish that's been sent somewhere by the pointer gets there a step at a time.
   var swing: (End, Dish)? = none
 
-  fn take_reading() {
+  fn take_reading(setup: Setup) {
     // Two dice make small gusts commoner than large ones.
     gust = Random.below(101) - Random.below(101)
-    @signal_meter.take_reading(job, @work.setup(), gust)
+    @signal_meter.take_reading(job, setup, gust)
   }
 
   fn step(end: End, move: Move) {
-    @work.step(end, move)
-    take_reading()
-    @chalks[Int(end)].mark(@work.setup(), end, @signal_meter.latest())
+    // `work` won't have this step until it's next drawn.
+    setup = work.setup().after(end, move)
+    on.step((end, move))
+    take_reading(setup)
+    @chalks[Int(end)].mark(setup, end, @signal_meter.latest())
   }
 
   fn nudge(end: End, move: Move) {
@@ -73,7 +75,7 @@ pub view Rooftops(job: Job, edit work: Attempt, is_practice: Bool, on.climb_down
     if is_practice { return }
     if lesson == job.lesson {
       click.prevent_default()
-    } else if @work.steps() > 0 {
+    } else if work.steps() > 0 {
       click.prevent_default()
       ask_to_leave(lesson)
     }
@@ -95,7 +97,7 @@ pub view Rooftops(job: Job, edit work: Attempt, is_practice: Bool, on.climb_down
   task swing_dish {
     run while @swing is not none
 
-    while @swing is some((end, goal)) and @work.setup().dish(end).move_toward(goal) is some(move) {
+    while @swing is some((end, goal)) and work.setup().dish(end).move_toward(goal) is some(move) {
       step(end, move)
       await sleep(swing_interval)
     }
@@ -106,7 +108,7 @@ pub view Rooftops(job: Job, edit work: Attempt, is_practice: Bool, on.climb_down
   task watch_meter {
     loop {
       await sleep(reading_interval)
-      take_reading()
+      take_reading(work.setup())
     }
   }
 
@@ -122,10 +124,10 @@ pub view Rooftops(job: Job, edit work: Attempt, is_practice: Bool, on.climb_down
         <FieldCardButton/>
         <button class="primary" on.click={on.climb_down()}>"Lock off and climb down"</button>
       </Banner>
-      <Scene job={job} setup={@work.setup()} is_revealed={false}/>
+      <Scene job={job} setup={work.setup()} is_revealed={false}/>
       <div class="bench">
         for end in End.all {
-          (town, dish) = (job.town(end), @work.setup().dish(end))
+          (town, dish) = (job.town(end), work.setup().dish(end))
           <Roof
             end={end}
             town={town}
