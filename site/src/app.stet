@@ -8,14 +8,24 @@ import ./rules/attempt { Attempt }
 import ./rules/job { Job, JobNumber }
 import ./rules/lessons { Lesson }
 import ./views/debrief { Debrief }
-import ./views/no_job { NoJob }
+import ./views/no_job { NoJob, NoTest }
 import ./views/rooftops { Rooftops }
+import ./views/sitting { Sitting }
 
 with Speaker = WebAudio {}
 
 // The router would give a parameter that it can't read its default, so this reads the words itself.
 view Trainer() at "/" {
-  match address.read(router.query("lesson"), router.query("job")) {
+  (lesson_word, job_word) = (router.query("lesson"), router.query("job"))
+
+  if router.query("test") is some(test_word) {
+    match address.read_test(test_word, lesson_word, job_word) {
+      :names(number) => <Sitting key={number} number={number}/>
+      :wrong(slips) => <NoTest slips={slips}/>
+    }
+    return
+  }
+  match address.read(lesson_word, job_word) {
     :names(lesson, number) => <OpenJob
       key="{lesson.name} {number else 0}"
       lesson={lesson}
@@ -58,7 +68,7 @@ view Visit(job: Job) {
     <Rooftops
       job={job}
       work={@work}
-      is_practice={@is_practice or @is_debriefed}
+      purpose={if @is_practice or @is_debriefed { :practice } else { :lesson }}
       on.step={@work.step(value.0, value.1)}
       on.climb_down={climb_down()}
     />

@@ -155,3 +155,33 @@ test "both screens fit a phone and a tablet" {
   climb_down(tab)
   expect not tab.overflows_horizontally(css("html"))
 }
+
+const test_slip: Text = "The test must be a number from 1 to 9999."
+const mixed_slip: Text = "A test can't come with a lesson or a job. Give one or the other."
+
+const slipped_tests: List<(Text, List<Text>)> = [
+  ("test=0", [test_slip]),
+  ("test=10000", [test_slip]),
+  ("test=l2", [test_slip]),
+  ("test=", [test_slip]),
+  ("test", [test_slip]),
+  ("test=12&lesson=ridge", [mixed_slip]),
+  ("job=12&test=12", [mixed_slip]),
+  ("test=12&lesson=", [mixed_slip]),
+  ("test=-1&job=3", [test_slip, mixed_slip]),
+]
+
+test "a slip in a test's address opens nothing, and says why" {
+  set_time_limit(120s)
+  tab = open_blank_tab()
+  for (query, slips) in slipped_tests {
+    tab.visit("/?{query}")
+    expect tab.texts(css("h1")) == ["There's no test at this address"]
+    expect tab.texts(css(".slip")) == slips and tab.count(css(".bench, form")) == 0
+  }
+
+  for (query, number) in [("test=12&from=chat", 12), ("test=1&test=2", 1), ("test=9999", 9999)] {
+    tab.visit("/?{query}")
+    expect tab.texts(css("h1")) == ["Sign-off test {number}"]
+  }
+}

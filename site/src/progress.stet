@@ -1,9 +1,10 @@
 // The trainee's logbook, which the browser keeps between visits.
 import storage
-import ./rules/controls { Setup }
-import ./rules/job { Job }
+import ./rules/controls { End, Move, Setup }
+import ./rules/job { Job, JobNumber }
 import ./rules/lessons { Lesson }
 import ./rules/logbook { Logbook }
+import ./rules/sign_off { Name, RoofIndex }
 import ./rules/verdict
 
 live saved = storage.slot("logbook", Logbook())
@@ -16,3 +17,11 @@ pub fn record(job: Job, setup: Setup) -> Bool {
   stars = verdict.stars(job.link, setup).count()
   @saved.change(it => it.record(job.lesson, job.number, stars))
 }
+
+pub fn begin_test(number: JobNumber, name: Name) { @saved.change(it => it.begin(number, name)) }
+
+pub fn step(number: JobNumber, roof: RoofIndex, end: End, move: Move) {
+  @saved.change(it => it.step(number, roof, end, move))
+}
+
+pub fn lock_off(number: JobNumber, roof: RoofIndex) { @saved.change(it => it.lock_off(number, roof)) }

@@ -1,4 +1,5 @@
-// Reads the lesson and the job from their words in an address. A part that's left out is none.
+// Reads the lesson and the job, or else the test, from their words in an address. A part that's left
+// out is none.
 import ./job { JobNumber }
 import ./lessons { Lesson }
 
@@ -35,4 +36,23 @@ fn read_number(word: Str) -> JobNumber? { JobNumber.of(try word.to_int()) }
 // Every job has an address that opens it.
 pub proof fn every_job_can_be_named(lesson: Lesson, number: JobNumber) {
   claim read(lesson.name, "{number}") == :names(lesson, number)
+}
+
+pub data TestSlips { in_number: Bool, is_mixed: Bool } where in_number or is_mixed
+
+pub type TestAddress = names(JobNumber) | wrong(TestSlips)
+
+// This is for an address that gives a test, which mustn't give a lesson or a job too.
+pub fn read_test(test_word: Str, lesson_word: Str?, job_word: Str?) -> TestAddress {
+  spec is_alone = lesson_word is none and job_word is none
+  spec is_number = test_word.to_int() is some(n) and 1 <= n <= 9999
+  claim match result {
+    :wrong(slips) => slips.in_number != is_number and slips.is_mixed != is_alone
+    :names(number) => is_alone and test_word.to_int() == number
+  }
+
+  number = read_number(test_word)
+  is_mixed = lesson_word is not none or job_word is not none
+  if number is some(named) and not is_mixed { return :names(named) }
+  :wrong(TestSlips { in_number: number is none, is_mixed })
 }

@@ -33,6 +33,10 @@ pub fn read_name(typed: Str) -> Name? { Name.of(unicode.trim(typed)) }
 // A roof's place in its test, counting from 0.
 pub type RoofIndex = Int where 0 <= it < roof_count
 
+pub fn roof_heading(number: JobNumber, roof: RoofIndex) -> Text {
+  "Test {number}, roof {roof + 1} of {roof_count}"
+}
+
 // A search is saved as its presses, with a number for each control on each roof. Its setups would
 // take over thirty times the room.
 type Press = Int where 0 <= it < 12

@@ -4,7 +4,7 @@ import ../progress
 import ../rules/lessons { Lesson }
 
 // `on.follow` hears a click that would take this tab to a lesson, and may prevent that.
-pub view Masthead(current: Lesson, on.follow: (Lesson, PointerEvent)) {
+pub view Masthead(current: Lesson?, on.follow: (Lesson, PointerEvent)) {
   // Each screen draws this and then takes the focus, which would scroll it out of sight.
   <header class="masthead" on.mount={Window.scroll("html", 0, 0)}>
     <span class="name"><Icon name={icons.satellite_dish}/>"Aiming a Wireless Dish"</span>

@@ -1,6 +1,6 @@
-// The screen for an address with a slip in it.
+// The screens for an address with a slip in it.
 import ../progress
-import ../rules/address { Slips }
+import ../rules/address { Slips, TestSlips }
 import ../rules/job { last_number }
 import ../rules/lessons { Lesson }
 
@@ -21,11 +21,29 @@ pub view NoJob(slips: Slips) {
         <strong>"The job is wrong. "</strong>"It must be a number from 1 to {last_number}."
       </p>
     }
-    <p>"Mend the address, or go to your next job in a lesson:"</p>
-    <ul>
-      for lesson in Lesson.all {
-        <li><a href={progress.lesson_link(lesson)}>{lesson.title}</a></li>
-      }
-    </ul>
+    <WaysOut/>
   </main>
+}
+
+pub view NoTest(slips: TestSlips) {
+  <title>"No such test · Aiming a Wireless Dish"</title>
+  <main class="flow narrow">
+    <h1>"There's no test at this address"</h1>
+    if slips.in_number {
+      <p class="slip">"The test must be a number from 1 to {last_number}."</p>
+    }
+    if slips.is_mixed {
+      <p class="slip">"A test can't come with a lesson or a job. Give one or the other."</p>
+    }
+    <WaysOut/>
+  </main>
+}
+
+view WaysOut() {
+  <p>"Mend the address, or go to your next job in a lesson:"</p>
+  <ul>
+    for lesson in Lesson.all {
+      <li><a href={progress.lesson_link(lesson)}>{lesson.title}</a></li>
+    }
+  </ul>
 }

@@ -7,7 +7,7 @@ import ../rules/attempt { Attempt }
 import ../rules/chalk { Chalk }
 import ../rules/controls { Dish, End, Move, Setup }
 import ../rules/job { Job }
-import ../rules/lessons { Lesson }
+import ../rules/lessons { Lesson, test_briefing }
 import ../rules/meter { Meter }
 import ../rules/units { dbm }
 import ./banner { Banner }
@@ -16,6 +16,7 @@ import ./gauge { Gauge }
 import ./keys
 import ./masthead { Masthead }
 import ./pattern { Pattern }
+import ./practice_notice { PracticeNotice }
 import ./roof { Roof }
 import ./scene { Scene }
 import ./slate { Slate }
@@ -26,7 +27,10 @@ const swing_interval = 50ms
 const practice_briefing: Text = "This is practice, with the patterns showing, and earns no stars. "
   + "Swing through the rings, and see how the meter rises and dips on the way to the main beam."
 
-pub view Rooftops(job: Job, work: Attempt, is_practice: Bool, on.step: (End, Move), on.climb_down) {
+// A test's roof names no lesson and shows no patterns, even if the test is practice.
+pub type Purpose = lesson | practice | test_roof(heading: Text, is_practice: Bool)
+
+pub view Rooftops(job: Job, work: Attempt, purpose: Purpose, on.step: (End, Move), on.climb_down) {
   var signal_meter = Meter(job, work.setup())
   var chalks = [Chalk(), Chalk()]
   var keyboard = shortcuts.Listener()
@@ -72,7 +76,7 @@ pub view Rooftops(job: Job, work: Attempt, is_practice: Bool, on.step: (End, Mov
   }
 
   fn protect_search(lesson: Lesson, click: PointerEvent) {
-    if is_practice { return }
+    if purpose != :lesson { return }
     if lesson == job.lesson {
       click.prevent_default()
     } else if work.steps() > 0 {
@@ -98,8 +102,12 @@ pub view Rooftops(job: Job, work: Attempt, is_practice: Bool, on.step: (End, Mov
     run while @swing is not none
 
     while @swing is some((end, goal)) and work.setup().dish(end).move_toward(goal) is some(move) {
+      reached = work.setup().after(end, move)
       step(end, move)
       await sleep(swing_interval)
+
+      // A test's tabs share one search, and two swings would pull against each other for ever.
+      if work.setup() != reached { break }
     }
 
     @swing = none
@@ -112,18 +120,28 @@ pub view Rooftops(job: Job, work: Attempt, is_practice: Bool, on.step: (End, Mov
     }
   }
 
+  is_test = purpose is :test_roof(_, _)
+  figures = "Expect {dbm(job.link.expected)} · Passes at {dbm(job.link.pass_mark())}"
+
   // The masthead is inside this, so that the keys work with the focus on one of its links too.
   <div on.keydown={press(event)}>
-    <Masthead current={job.lesson} on.follow={protect_search(value.0, value.1)}/>
+    <Masthead current={if is_test { none } else { job.lesson }} on.follow={protect_search(value.0, value.1)}/>
     <main class="workbench" tabindex="-1" autofocus>
       <Banner
-        title={job.lesson.title}
-        note="Job {job.number} · Expect {dbm(job.link.expected)} · Passes at {dbm(job.link.pass_mark())}"
-        text={if is_practice { practice_briefing } else { job.lesson.briefing(job.route) }}
+        title={if purpose is :test_roof(heading, _) { heading } else { job.lesson.title }}
+        note={if is_test { figures } else { "Job {job.number} · {figures}" }}
+        text={
+          match purpose {
+            :lesson => job.lesson.briefing(job.route)
+            :practice => practice_briefing
+            :test_roof(_, _) => test_briefing
+          }
+        }
       >
         <FieldCardButton/>
         <button class="primary" on.click={on.climb_down()}>"Lock off and climb down"</button>
       </Banner>
+      if purpose is :test_roof(_, true) { <PracticeNotice/> }
       <Scene job={job} setup={work.setup()} is_revealed={false}/>
       <div class="bench">
         for end in End.all {
@@ -136,7 +154,7 @@ pub view Rooftops(job: Job, work: Attempt, is_practice: Bool, on.step: (End, Mov
             on.move={nudge(end, value)}
           >
             <div class="map">
-              if is_practice { <Pattern true_aim={job.link.known.dish(end)}/> }
+              if purpose == :practice { <Pattern true_aim={job.link.known.dish(end)}/> }
               <Slate town={town} dish={dish} chalk={@chalks[Int(end)]} on.aim={aim(end, value)}/>
             </div>
           </Roof>

@@ -21,3 +21,12 @@ pub fn climb_down(tab: BrowserTab) { tab.click("Lock off and climb down") }
 
 // In the first false peak job, the far dish is tilted ten steps too high.
 pub fn mend_false_peak(tab: BrowserTab) { click_times(tab, "Tilt down at Kiserian", 10) }
+
+pub fn heading(tab: BrowserTab) -> Text { tab.texts(css("h1"))[0] }
+
+pub fn begin_test(tab: BrowserTab, name: Str) {
+  tab.type("Your name", name)
+  tab.click("Begin")
+}
+
+pub fn says_practice(tab: BrowserTab) -> Bool { tab.count(css(".practice")) > 0 }

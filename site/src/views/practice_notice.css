@@ -1,0 +1,1 @@
+.practice { margin: 0; }

@@ -1,0 +1,33 @@
+// Chooses the page of a sign-off test. It goes by the logbook alone, so every tab shows the same
+// one.
+import ../progress
+import ../rules/job { JobNumber }
+import ../rules/sign_off { RoofIndex, SignOff, roof_heading }
+import ./opening { Opening }
+import ./rooftops { Rooftops }
+
+pub view Sitting(number: JobNumber) {
+  live is_practice = progress.book.is_practice_test(number)
+
+  <title>"Test {number} · Aiming a Wireless Dish"</title>
+  if progress.book.tests.get(number) is some(sitting) {
+    if sitting.stage() is :on_roof(roof) {
+      <TestRoof key={roof} sitting={sitting} roof={roof} is_practice={@is_practice}/>
+    }
+  } else {
+    <Opening number={number} is_practice={@is_practice}/>
+  }
+}
+
+view TestRoof(sitting: SignOff, roof: RoofIndex, is_practice: Bool) {
+  var job = sitting.job(roof)
+  live work = sitting.work(roof)
+
+  <Rooftops
+    job={@job}
+    work={@work}
+    purpose={:test_roof(roof_heading(sitting.number, roof), is_practice)}
+    on.step={progress.step(sitting.number, roof, value.0, value.1)}
+    on.climb_down={progress.lock_off(sitting.number, roof)}
+  />
+}
