@@ -1,5 +1,7 @@
 // The trainee's logbook, which the browser keeps between visits.
+import locale
 import storage
+import ./rules/card { Card }
 import ./rules/controls { End, Move, Setup }
 import ./rules/job { Job, JobNumber }
 import ./rules/lessons { Lesson }
@@ -25,3 +27,8 @@ pub fn step(number: JobNumber, roof: RoofIndex, end: End, move: Move) {
 }
 
 pub fn lock_off(number: JobNumber, roof: RoofIndex) { @saved.change(it => it.lock_off(number, roof)) }
+
+pub fn hand_in(number: JobNumber, roof: RoofIndex, card: Card) {
+  today = locale.local_date(Clock.now()) else panic("the device's clock gives no date")
+  @saved.change(it => it.hand_in(number, roof, card, today))
+}

@@ -3,6 +3,7 @@
 import ../progress
 import ../rules/job { JobNumber }
 import ../rules/sign_off { RoofIndex, SignOff, roof_heading }
+import ./job_card { JobCard }
 import ./opening { Opening }
 import ./rooftops { Rooftops }
 
@@ -11,8 +12,20 @@ pub view Sitting(number: JobNumber) {
 
   <title>"Test {number} · Aiming a Wireless Dish"</title>
   if progress.book.tests.get(number) is some(sitting) {
-    if sitting.stage() is :on_roof(roof) {
-      <TestRoof key={roof} sitting={sitting} roof={roof} is_practice={@is_practice}/>
+    match sitting.stage() {
+      :on_roof(roof) => <TestRoof
+        key={roof}
+        sitting={sitting}
+        roof={roof}
+        is_practice={@is_practice}
+      />
+      :at_card(roof) => <JobCard
+        key={roof}
+        sitting={sitting}
+        roof={roof}
+        is_practice={@is_practice}
+      />
+      :finished(finish) => <h1>{finish.outcome.words}</h1>
     }
   } else {
     <Opening number={number} is_practice={@is_practice}/>

@@ -1,5 +1,6 @@
 import test_tabs { BrowserTab, css, open_tab, wait }
-import ./trainee { begin_test, heading }
+import ../rules/lessons { Lesson }
+import ./trainee { begin_test, climb_down, hand_in, heading, says_practice }
 
 with test_tabs
 
@@ -42,4 +43,65 @@ test "a swing is saved step by step, and two tabs' swings don't pull against eac
   saved = tab.stored(:local, "logbook")
   wait(1s)
   expect tab.stored(:local, "logbook") == saved and settings(tab) == settings(other)
+}
+
+test "no roof or card names its lesson or shows an answer, even in a practice test" {
+  set_time_limit(120s)
+  (tab, is_practice) = (open_tab("/?lesson=old_survey&job=12"), each(false, true))
+  if is_practice { climb_down(tab) }
+  tab.visit("/?test=12")
+  begin_test(tab, "Achieng")
+  (story, bar) = (tab.texts(css(".story")), tab.texts(css(".masthead")))
+  expect story[0].contains("go on until the average is within 1 dB of expected")
+  for place in 1..=5 {
+    expect heading(tab) == "Test 12, roof {place} of 5" and tab.texts(css(".story")) == story
+    expect_no_hints(tab, bar, is_practice)
+    climb_down(tab)
+    expect heading(tab) == "Test 12, roof {place} of 5" and tab.is_visible("Job card")
+    expect_no_hints(tab, bar, is_practice)
+    expect tab.count(css("input:checked, .scene, .bench")) == 0
+    hand_in(tab, "main beam", "main beam", "clear")
+  }
+}
+
+fn expect_no_hints(tab: BrowserTab, bar: List<Text>, is_practice: Bool) {
+  shown = "{tab.title()} {tab.texts(css("main"))[0]}"
+  expect Lesson.all.all(lesson => not shown.contains(lesson.title)) and not shown.contains("★")
+  expect tab.count(css("nav [aria-current], canvas, .tree, .pinch, .awards, .outcome, .finding"))
+    == 0
+  expect tab.texts(css(".masthead")) == bar and says_practice(tab) == is_practice
+}
+
+test "a tab that missed a lock-off or a card can't change either" {
+  set_time_limit(120s)
+  (tab, frozen) = (open_tab("/?test=12"), open_tab("/?test=12", browser: "frozen"))
+  begin_test(tab, "Achieng")
+  late_name = catch_up_unheard(frozen, tab)
+  begin_test(frozen, "Otieno")
+  expect frozen.stored(:local, "logbook") == late_name and heading(frozen) == heading(tab)
+
+  climb_down(tab)
+  locked = catch_up_unheard(frozen, tab)
+  frozen.click("Raise the mast at Machakos")
+  expect frozen.stored(:local, "logbook") == locked and frozen.is_visible("Job card")
+
+  hand_in(tab, "side lobe", "side lobe", "clear")
+  handed_in = catch_up_unheard(frozen, tab)
+  hand_in(frozen, "main beam", "main beam", "blocked")
+  expect frozen.stored(:local, "logbook") == handed_in
+  expect heading(frozen) == "Test 12, roof 2 of 5"
+
+  // Nor does a late lock-off of roof 2 land on roof 3.
+  climb_down(tab)
+  hand_in(tab, "main beam", "side lobe", "clear")
+  moved_on = catch_up_unheard(frozen, tab)
+  climb_down(frozen)
+  expect frozen.stored(:local, "logbook") == moved_on and heading(frozen) == "Test 12, roof 3 of 5"
+}
+
+// Gives the frozen tab the other's logbook without telling it, and returns that.
+fn catch_up_unheard(frozen: BrowserTab, tab: BrowserTab) -> Text? {
+  saved = tab.stored(:local, "logbook")
+  frozen.store(:local, "logbook", saved, is_heard: false)
+  saved
 }

@@ -30,3 +30,14 @@ pub fn begin_test(tab: BrowserTab, name: Str) {
 }
 
 pub fn says_practice(tab: BrowserTab) -> Bool { tab.count(css(".practice")) > 0 }
+
+pub fn answer(tab: BrowserTab, question: Str, words: Str) {
+  tab.click(css("fieldset.{question} label", showing: words))
+}
+
+pub fn hand_in(tab: BrowserTab, near: Str, far: Str, path: Str) {
+  answer(tab, "near", near)
+  answer(tab, "far", far)
+  answer(tab, "path", path)
+  tab.click("Hand in")
+}
