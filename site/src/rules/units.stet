@@ -10,6 +10,8 @@ pub fn db(loss: Int) -> Text { "{tenths(loss)} dB" }
 pub fn dbm(signal: Int) -> Text { "{tenths(signal)} dBm" }
 pub fn kilometres(metres: Int) -> Text { "{tenths((metres + 50) / 100)} km" }
 
+pub fn star_row(count: Int) -> Text { "★".repeat(count) + "☆".repeat(3 - count) }
+
 pub fn degrees(steps: Int) -> Text {
   sign = if steps > 0 { "+" } else { "" }
   "{sign}{tenths(steps * tenths_per_step)}°"

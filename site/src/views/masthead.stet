@@ -2,6 +2,7 @@
 import icons { Icon }
 import ../progress
 import ../rules/lessons { Lesson }
+import ../rules/units { star_row }
 
 // `on.follow` hears a click that would take this tab to a lesson, and may prevent that.
 pub view Masthead(current: Lesson?, on.follow: (Lesson, PointerEvent)) {
@@ -18,7 +19,7 @@ pub view Masthead(current: Lesson?, on.follow: (Lesson, PointerEvent)) {
         >
           {lesson.title}
           <span class="stars" class.won={stars > 0} role="img" aria-label="{stars} of 3 stars">
-            {"★".repeat(stars) + "☆".repeat(3 - stars)}
+            {star_row(stars)}
           </span>
         </a>
       }

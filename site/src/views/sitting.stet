@@ -5,6 +5,7 @@ import ../rules/job { JobNumber }
 import ../rules/sign_off { RoofIndex, SignOff, roof_heading }
 import ./job_card { JobCard }
 import ./opening { Opening }
+import ./result { ResultSheet }
 import ./rooftops { Rooftops }
 
 pub view Sitting(number: JobNumber) {
@@ -25,7 +26,7 @@ pub view Sitting(number: JobNumber) {
         roof={roof}
         is_practice={@is_practice}
       />
-      :finished(finish) => <h1>{finish.outcome.words}</h1>
+      :finished(finish) => <ResultSheet sitting={sitting} finish={finish}/>
     }
   } else {
     <Opening number={number} is_practice={@is_practice}/>
