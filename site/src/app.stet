@@ -7,7 +7,7 @@ import ./rules/address
 import ./rules/attempt { Attempt }
 import ./rules/job { Job, JobNumber }
 import ./rules/lessons { Lesson }
-import ./views/debrief { Debrief }
+import ./views/debrief { Debrief, NextJobs }
 import ./views/no_job { NoJob, NoTest }
 import ./views/rooftops { Rooftops }
 import ./views/sitting { Sitting }
@@ -73,7 +73,11 @@ view Visit(job: Job) {
       on.climb_down={climb_down()}
     />
   } else {
-    <Debrief job={job} work={@work} is_practice={@is_practice} on.climb_up={climb_up()}/>
+    note: Text = if @is_practice { "Practice, so the stars aren't kept" } else { "{job.lesson.title}, job {job.number}" }
+    <Debrief job={job} work={@work} note={note} current={job.lesson}>
+      <button on.click={climb_up()}>"Climb back up"</button>
+      <NextJobs job={job} passed={job.link.passes(@work.setup())}/>
+    </Debrief>
   }
 }
 

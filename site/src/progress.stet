@@ -14,6 +14,8 @@ pub live book = @saved.value
 
 pub fn lesson_link(lesson: Lesson) -> Href { "?lesson={lesson.name}&job={@book.next_job(lesson)}" }
 
+pub fn test_link(number: JobNumber) -> Href { "?test={number}" }
+
 // Returns false if the job has been debriefed before, even in a tab that this one hasn't heard.
 pub fn record(job: Job, setup: Setup) -> Bool {
   stars = verdict.stars(job.link, setup).count()

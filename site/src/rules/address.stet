@@ -2,6 +2,7 @@
 // out is none.
 import ./job { JobNumber }
 import ./lessons { Lesson }
+import ./sign_off { RoofIndex }
 
 pub data Slips { in_lesson: Bool, in_job: Bool } where in_lesson or in_job
 
@@ -55,4 +56,10 @@ pub fn read_test(test_word: Str, lesson_word: Str?, job_word: Str?) -> TestAddre
   is_mixed = lesson_word is not none or job_word is not none
   if number is some(named) and not is_mixed { return :names(named) }
   :wrong(TestSlips { in_number: number is none, is_mixed })
+}
+
+// A finished test's address may name a roof, counting from 1. Any other word there is ignored.
+pub fn read_roof(word: Str?) -> RoofIndex? {
+  place = try (try word).to_int()
+  RoofIndex.of(try place.checked_sub(1))
 }

@@ -3,6 +3,7 @@ import ../progress
 import ../rules/attempt { Attempt }
 import ../rules/controls { End }
 import ../rules/job { Job, number_after }
+import ../rules/lessons { Lesson }
 import ../rules/report
 import ./banner { Banner }
 import ./masthead { Masthead }
@@ -11,28 +12,22 @@ import ./replay { Replay }
 import ./scene { Scene }
 import ./scorecard { Awards, Budget }
 
-pub view Debrief(job: Job, work: Attempt, is_practice: Bool, on.climb_up) {
+// `children` are the ways on from here, and `current` is what the top bar marks.
+pub view Debrief(job: Job, work: Attempt, note: Str, current: Lesson?, children: view()) {
   // The verdict is on the final setup, while the pictures and figures follow the replay.
   var step = work.steps()
   live shown = work.trail[@step]
   final = work.setup()
   passed = job.link.passes(final)
 
-  <Masthead current={job.lesson}/>
+  <Masthead current={current}/>
   <main class="workbench" class.passed={passed} class.failed={not passed} tabindex="-1" autofocus>
     <Banner
       title={report.headline(job, final)}
-      note={
-        if is_practice {
-          "Practice, so the stars aren't kept"
-        } else {
-          "{job.lesson.title}, job {job.number}"
-        }
-      }
+      note={note}
       text={report.explanation(job, work.trail)}
     >
-      <button on.click={on.climb_up()}>"Climb back up"</button>
-      <NextJobs job={job} passed={passed}/>
+      children()
     </Banner>
     <Scene job={job} setup={@shown} is_revealed={true}/>
     <div class="bench">
@@ -63,7 +58,7 @@ pub view Debrief(job: Job, work: Attempt, is_practice: Bool, on.climb_up) {
   </main>
 }
 
-view NextJobs(job: Job, passed: Bool) {
+pub view NextJobs(job: Job, passed: Bool) {
   next = if passed { job.lesson.next() } else { none }
   another = progress.book.fresh_job(job.lesson, number_after(job.number))
 

@@ -1,6 +1,7 @@
 // The sheet of a finished test.
 import locale
 import extra/data_table { column }
+import ../rules/job { JobNumber }
 import ../rules/sheet { Row, Sheet }
 import ../rules/sign_off { Finish, SignOff }
 import ../rules/units { star_row }
@@ -22,11 +23,11 @@ pub view ResultSheet(sitting: SignOff, finish: Finish) {
         <div><dt>{label}</dt><dd>{fact}</dd></div>
       }
     </dl>
-    <Roofs rows={@words.rows}/>
+    <Roofs number={sitting.number} rows={@words.rows}/>
   </main>
 }
 
-view Roofs(rows: List<Row>) {
+view Roofs(number: JobNumber, rows: List<Row>) {
   live columns = [
     column("towns", "Roof", sortable: false),
     column("lesson", "Lesson", sortable: false),
@@ -34,6 +35,7 @@ view Roofs(rows: List<Row>) {
     column("stars", "Stars", sortable: false),
     column("steps", "Steps", sortable: false),
     column("card", "Card", sortable: false, cell_class: "wrap", has_data: false),
+    column("debrief", "Debrief", sortable: false, has_data: false),
   ]
 
   live roofs = data_table.table(rows, row => "{row.place}", @columns)
@@ -50,6 +52,9 @@ view Roofs(rows: List<Row>) {
             </li>
           }
         </ul>
+        "debrief" => <a class="button small" href="?test={number}&roof={row.place}">
+          "Replay roof {row.place}"
+        </a>
         else => "{@roofs.cell_text(row, field)}"
       }
     }

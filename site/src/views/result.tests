@@ -2,7 +2,7 @@
 import test_tabs { BrowserTab, css, open_blank_tab, open_tab, wait }
 import ../rules/lessons { Lesson }
 import ./candidate { begin_test_12, do_roofs, right_plans }
-import ./trainee { begin_test, climb_down, hand_in, heading, says_practice }
+import ./trainee { begin_test, click_times, climb_down, hand_in, heading, says_practice }
 
 with test_tabs
 
@@ -148,4 +148,55 @@ test "a debrief that the test's tab never heard of still makes it Practice" {
   expect not says_practice(tab)
   hand_in(tab, "main beam", "main beam", "clear")
   expect_sheet(tab, "Practice", 0, 0)
+  tab.click("Replay roof 5")
+  expect tab.texts(css(".note")) == ["Test 12, roof 5 of 5 · The ridge · Practice"]
+}
+
+test "a search outlasts reloads and a visit to a lesson, and the sheet replays all of it" {
+  set_time_limit(240s)
+  tab = begin_test_12()
+  skip_roofs(tab, 1)
+  click_times(tab, "Tilt up at Kinoo", 4)
+  tab.reload()
+  expect heading(tab) == "Test 12, roof 2 of 5" and tab.texts(css(".far .setting"))[1] == "0.0°"
+  tab.click(css("nav a", showing: "The ridge"))
+  expect heading(tab) == "The ridge" and tab.count(css("dialog")) == 0
+  tab.back()
+  click_times(tab, "Tilt up at Kinoo", 6)
+  climb_down(tab)
+  tab.reload()
+  hand_in(tab, "main beam", "side lobe", "clear")
+  skip_roofs(tab, 3)
+  expect figures(tab, 2)[2..] == ["−44.0 dBm", "★★★", "10"]
+
+  saved = tab.stored(:local, "logbook")
+  tab.click("Replay roof 2")
+  expect heading(tab) == "Safi! The link passes" and tab.count(css(".earned")) == 3
+  expect tab.texts(css(".note")) == ["Test 12, roof 2 of 5 · The false peak"]
+  tab.type("Step of the search", "0")
+  expect tab.texts(css(".outcome strong, .position")) == ["−55.0 dBm", "Step 0 of 10"]
+  tab.click("Replay the search")
+  wait(2s)
+  expect tab.texts(css(".outcome strong, .position")) == ["−44.0 dBm", "Step 10 of 10"]
+  tab.click("Back to the sheet")
+  tab.click("Replay roof 3")
+  expect tab.count(css(".tree")) == 7 and tab.texts(css(".position")) == ["Step 0 of 0"]
+  tab.click("Practise this job")
+  expect heading(tab) == "The old survey" and tab.has_text(css(".story"), "This is practice")
+  expect tab.stored(:local, "logbook") == saved
+}
+
+test "a roof's address shows no debrief until the fifth card is in" {
+  set_time_limit(120s)
+  tab = begin_test_12()
+  skip_roofs(tab, 4)
+  climb_down(tab)
+  tab.visit("/?test=12&roof=1")
+  expect tab.is_visible("Job card") and tab.count(css("canvas, .outcome")) == 0
+  tab.visit("/?test=12")
+  hand_in(tab, "main beam", "main beam", "clear")
+  for word in ["0", "6", "", "-9223372036854775808"] {
+    tab.visit("/?test=12&roof={word}")
+    expect heading(tab) == "Test 12: Not yet"
+  }
 }
