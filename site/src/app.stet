@@ -2,6 +2,7 @@
 // whole class can be given the same one.
 import router
 import ./beeper { Speaker, WebAudio }
+import ./copier { BrowserClipboard, Copier }
 import ./progress
 import ./rules/address
 import ./rules/attempt { Attempt }
@@ -13,6 +14,7 @@ import ./views/rooftops { Rooftops }
 import ./views/sitting { Sitting }
 
 with Speaker = WebAudio {}
+with Copier = BrowserClipboard {}
 
 // The router would give a parameter that it can't read its default, so this reads the words itself.
 view Trainer() at "/" {

@@ -1,6 +1,8 @@
 // The words of a finished test's sheet.
 import fields
 import ./card { right_card }
+import ./job { JobNumber }
+import ./logbook { Logbook }
 import ./marks { DoneRoof, Marks, Outcome, cards_needed, roof_count, star_total, stars_needed }
 import ./sign_off { Finish, SignOff }
 import ./units { dbm }
@@ -73,4 +75,35 @@ fn marks_missed(scored: Marks) -> List<Text> {
   }
 
   missed
+}
+
+pub data Listing { key number: JobNumber, words: Text }
+
+// Lists every test in the logbook but this one, in order of number, so that retakes show.
+pub fn list_others(book: Logbook, number: JobNumber) -> List<Listing> {
+  var listings = List<Listing>()
+  for other, sitting in book.tests {
+    if other == number { continue }
+    state = sitting.finish?.outcome.words else "Unfinished"
+    listings.push(Listing { number: other, words: "Test {other}, {sitting.name}, {state}" })
+  }
+
+  listings.sort_by(listing => listing.number)
+  listings
+}
+
+pub fn Sheet.plain_text(self, others: [Listing]) -> Text {
+  var lines: List<Text> = ["Aiming a Wireless Dish: sign-off test"]
+  for (label, fact) in @facts { lines.push("{label}: {fact}") }
+  lines.extend(@missed)
+  for row in @rows {
+    lines.push("\nRoof {row.place}: {row.towns} ({row.lesson})")
+    lines.push("{row.signal}, {row.stars} of 3 stars, {row.steps.with_noun("step", "steps")}")
+    for answer in row.card { lines.push("{answer.question}: {answer.given}{answer.correction()}") }
+  }
+
+  lines.push("\nOther tests in this browser:")
+  if others.is_empty() { lines.push("None") }
+  for other in others { lines.push(other.words) }
+  lines.join("\n")
 }

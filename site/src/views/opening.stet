@@ -4,6 +4,7 @@ import ../rules/job { JobNumber }
 import ../rules/marks { cards_needed, roof_count, star_total, stars_needed }
 import ../rules/sign_off { longest_name, read_name }
 import ./masthead { Masthead }
+import ./other_tests { OtherTests }
 import ./practice_notice { PracticeNotice }
 
 pub view Opening(number: JobNumber, is_practice: Bool) {
@@ -34,6 +35,7 @@ pub view Opening(number: JobNumber, is_practice: Bool) {
       }
       <footer><button class="primary">"Begin"</button></footer>
     </form>
+    <OtherTests number={number}/>
   </main>
 }
 

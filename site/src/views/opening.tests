@@ -29,3 +29,17 @@ test "the opening page says when a test would be practice" {
   climb_down(tab)
   expect opening.has_text(css(".practice"), "This test would be practice")
 }
+
+test "the opening page links to this browser's other tests, in order of number" {
+  set_time_limit(120s)
+  tab = open_tab("/?test=100")
+  expect tab.has_text(css(".others"), "None")
+  begin_test(tab, "Wanjirũ")
+  tab.visit("/?test=9")
+  begin_test(tab, "<b>Otieno</b>")
+  tab.visit("/?test=12")
+  expect tab.texts(css(".others a"))
+    == ["Test 9, <b>Otieno</b>, Unfinished", "Test 100, Wanjirũ, Unfinished"]
+  tab.click("Test 100, Wanjirũ, Unfinished")
+  expect heading(tab) == "Test 100, roof 1 of 5"
+}

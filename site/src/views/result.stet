@@ -1,21 +1,45 @@
 // The sheet of a finished test.
 import locale
 import extra/data_table { column }
+import widgets/toasts
+import ../copier { Copier }
+import ../progress
 import ../rules/job { JobNumber }
-import ../rules/sheet { Row, Sheet }
+import ../rules/sheet { Row, Sheet, list_others }
 import ../rules/sign_off { Finish, SignOff }
 import ../rules/units { star_row }
 import ./masthead { Masthead }
+import ./other_tests { OtherTests }
 import ./practice_notice { PracticeNotice }
 
 pub view ResultSheet(sitting: SignOff, finish: Finish) {
   live words = Sheet(sitting, finish, locale.date(finish.day))
+  live text = @words.plain_text(list_others(progress.book, sitting.number))
+
+  // A browser may refuse, as a phone does on a site with no HTTPS. The text then shows instead.
+  var was_refused = false
+
+  action copy_result() {
+    skip if running
+
+    @was_refused = (await Copier.write(@text)) is not :copied
+    if not @was_refused {
+      toasts.show("Copied. Paste it into a message to your trainer.", kind: :success)
+    }
+  }
 
   <Masthead current={none}/>
   <main class="flow result {finish.outcome.name}-result" tabindex="-1" autofocus>
     <header>
       <h1>"Test {sitting.number}: {finish.outcome.words}"</h1>
+      <button class="primary" on.click={copy_result()}>"Copy result"</button>
     </header>
+    if @was_refused {
+      <label>
+        "This browser wouldn't copy it. Select this text, and copy it yourself."
+        <textarea readonly autofocus value={@text}></textarea>
+      </label>
+    }
     if finish.outcome == :practice { <PracticeNotice/> }
     for reason in @words.missed { <p class="missed alert danger">{reason}</p> }
     <dl class="facts">
@@ -24,7 +48,9 @@ pub view ResultSheet(sitting: SignOff, finish: Finish) {
       }
     </dl>
     <Roofs number={sitting.number} rows={@words.rows}/>
+    <OtherTests number={sitting.number}/>
   </main>
+  <toasts.ToastList/>
 }
 
 view Roofs(number: JobNumber, rows: List<Row>) {

@@ -86,7 +86,61 @@ test "15 stars and three right cards are Not yet, for the cards alone" {
     "Kinoo: main beam, corrected to side lobe",
     "Path: clear, corrected to blocked",
   ]
+
+  tab.click("Copy result")
+  expect tab.copied() == "{copied_sheet}\nNone" and tab.has_text(css(".toast"), "Copied.")
+  other = open_tab("/?test=13")
+  expect other.texts(css(".others a")) == ["Test 12, Achieng, Not yet"]
+  begin_test(other, "Otieno")
+  expect tab.texts(css(".others a")) == ["Test 13, Otieno, Unfinished"]
+  tab.click("Copy result")
+  expect tab.copied() == "{copied_sheet}\nTest 13, Otieno, Unfinished"
+  tab.click("Test 13, Otieno, Unfinished")
+  expect heading(tab) == "Test 13, roof 1 of 5"
 }
+
+const copied_sheet: Text = """
+  Aiming a Wireless Dish: sign-off test
+  Name: Achieng
+  Test: 12
+  Finished: Mar 1, 2027
+  Outcome: Not yet
+  Stars: 15 of 15
+  Right cards: 3 of 5
+  Too few right cards: Ready needs at least 4.
+
+  Roof 1: Machakos to Mumbuni (Both ends)
+  −45.0 dBm, 3 of 3 stars, 42 steps
+  Machakos: side lobe
+  Mumbuni: side lobe
+  Path: clear
+
+  Roof 2: Kikuyu to Kinoo (The false peak)
+  −44.0 dBm, 3 of 3 stars, 10 steps
+  Kikuyu: side lobe, corrected to main beam
+  Kinoo: main beam, corrected to side lobe
+  Path: clear
+
+  Roof 3: Kericho to Kapsoit (The old survey)
+  −46.0 dBm, 3 of 3 stars, 25 steps
+  Kericho: main beam
+  Kapsoit: side lobe
+  Path: clear, corrected to blocked
+
+  Roof 4: Kisii to Suneka (Call-out)
+  −46.0 dBm, 3 of 3 stars, 44 steps
+  Kisii: side lobe
+  Suneka: side lobe
+  Path: blocked
+
+  Roof 5: Nyeri to Kiganjo (The ridge)
+  −44.0 dBm, 3 of 3 stars, 20 steps
+  Nyeri: main beam
+  Kiganjo: main beam
+  Path: blocked
+
+  Other tests in this browser:
+  """
 
 test "a roof that one tab locks off on a side lobe stays so, and the test is Not yet" {
   set_time_limit(240s)
@@ -199,4 +253,20 @@ test "a roof's address shows no debrief until the fifth card is in" {
     tab.visit("/?test=12&roof={word}")
     expect heading(tab) == "Test 12: Not yet"
   }
+}
+
+data RefusingClipboard {}
+
+RefusingClipboard is Copier {
+  fn write(self, _text: Str) -> Copier.write { :refused }
+}
+
+test "if the browser won't copy the result, its text shows instead"
+    with Copier = RefusingClipboard {} {
+  set_time_limit(120s)
+  tab = begin_test_12()
+  skip_roofs(tab, 5)
+  tab.click("Copy result")
+  expect tab.value(css("textarea")).contains("Name: Achieng\nTest: 12\n")
+  expect tab.count(css(".toast")) == 0
 }

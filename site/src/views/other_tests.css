@@ -1,0 +1,1 @@
+a { display: inline-block; padding: 6px 0; overflow-wrap: anywhere; }
