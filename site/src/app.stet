@@ -76,7 +76,7 @@ view Visit(job: Job) {
     />
   } else {
     note: Text = if @is_practice { "Practice, so the stars aren't kept" } else { "{job.lesson.title}, job {job.number}" }
-    <Debrief job={job} work={@work} note={note} current={job.lesson}>
+    <Debrief job={job} work={@work} note={note} current={:lesson(job.lesson)}>
       <button on.click={climb_up()}>"Climb back up"</button>
       <NextJobs job={job} passed={job.link.passes(@work.setup())}/>
     </Debrief>

@@ -16,6 +16,8 @@ pub fn lesson_link(lesson: Lesson) -> Href { "?lesson={lesson.name}&job={@book.n
 
 pub fn test_link(number: JobNumber) -> Href { "?test={number}" }
 
+pub live sign_off_link = test_link(@book.next_test())
+
 // Returns false if the job has been debriefed before, even in a tab that this one hasn't heard.
 pub fn record(job: Job, setup: Setup) -> Bool {
   stars = verdict.stars(job.link, setup).count()

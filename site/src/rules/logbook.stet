@@ -63,7 +63,8 @@ fn Logbook.entry(self, lesson: Lesson) -> Entry { @entries.get(lesson.name) else
 pub fn Logbook.stars(self, lesson: Lesson) -> StarCount { @entry(lesson).stars }
 
 pub fn Logbook.is_debriefed(self, lesson: Lesson, number: JobNumber) -> Bool {
-  @entry(lesson).debriefed.has(number)
+  // `entry` would copy the whole set, and this may be asked of every job in turn.
+  @entries.get(lesson.name) is some(entry) and entry.debriefed.has(number)
 }
 
 fn Logbook.is_unfinished(self, number: JobNumber) -> Bool {
@@ -136,10 +137,40 @@ pub fn Logbook.record(edit self, lesson: Lesson, number: JobNumber, stars: StarC
   true
 }
 
+fn Logbook.has_shown_any_of(self, number: JobNumber) -> Bool {
+  claim result == any lesson: Lesson { lesson != :first_signal and @is_debriefed(lesson, number) }
+
+  tested_lessons.any(lesson => @is_debriefed(lesson, number))
+}
+
 // A test that hasn't been begun counts as practice if it would be.
 pub fn Logbook.is_practice_test(self, number: JobNumber) -> Bool {
   if @tests.get(number)?.finish is some(finish) { return finish.outcome == :practice }
-  tested_lessons.any(lesson => @is_debriefed(lesson, number))
+  @has_shown_any_of(number)
+}
+
+// Returns the test that the link "Sign-off" leads to.
+pub fn Logbook.next_test(self) -> JobNumber {
+  spec any_unfinished = any number: JobNumber { @is_unfinished(number) }
+  spec any_fresh = any number: JobNumber { not @has_shown_any_of(number) }
+  claim if any_unfinished {
+    @is_unfinished(result) and every lower in 1..result { not @is_unfinished(lower) }
+  } else if any_fresh {
+    not @has_shown_any_of(result) and every lower in 1..result { @has_shown_any_of(lower) }
+  } else {
+    result == 1
+  }
+
+  for number in 1..=last_number {
+    if @is_unfinished(number) { return number }
+  }
+
+  // This passes over the finished tests too, since their jobs have been debriefed.
+  for number in 1..=last_number {
+    if not @has_shown_any_of(number) { return number }
+  }
+
+  1
 }
 
 // If another tab has begun the test already, its name stands.

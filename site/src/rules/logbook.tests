@@ -62,3 +62,18 @@ test "the links skip an unfinished test's jobs, which still earn stars at their 
   expect book.fresh_job(:ridge, 9999) == 3 and book.fresh_job(:first_signal, 9999) == 9999
   expect book.record(:ridge, 2, 3) and book.stars(:ridge) == 3
 }
+
+test "Sign-off leads to the lowest unfinished test, or else the lowest fresh one, or else test 1" {
+  var book = Logbook()
+  expect book.record(:first_signal, 1, 0) and book.next_test() == 1
+  expect book.record(:call_out, 1, 0) and book.record(:ridge, 3, 0) and book.next_test() == 2
+  for number in [40, 3, 2] { book.begin(number, "Achieng") }
+  for (number, next) in [(2, 3), (3, 40), (40, 4)] {
+    do_right(edit book, number)
+    expect book.next_test() == next
+  }
+
+  for number in 4..9999 { book.entries["ridge"].debriefed.add(number) }
+  expect book.next_test() == 9999
+  expect book.record(:both_ends, 9999, 0) and book.next_test() == 1
+}

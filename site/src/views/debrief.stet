@@ -3,17 +3,16 @@ import ../progress
 import ../rules/attempt { Attempt }
 import ../rules/controls { End }
 import ../rules/job { Job, number_after }
-import ../rules/lessons { Lesson }
 import ../rules/report
 import ./banner { Banner }
-import ./masthead { Masthead }
+import ./masthead { Masthead, Place }
 import ./pattern { Legend, Pattern, SearchPath }
 import ./replay { Replay }
 import ./scene { Scene }
 import ./scorecard { Awards, Budget }
 
 // `children` are the ways on from here, and `current` is what the top bar marks.
-pub view Debrief(job: Job, work: Attempt, note: Str, current: Lesson?, children: view()) {
+pub view Debrief(job: Job, work: Attempt, note: Str, current: Place, children: view()) {
   // The verdict is on the final setup, while the pictures and figures follow the replay.
   var step = work.steps()
   live shown = work.trail[@step]

@@ -12,7 +12,7 @@ pub view JobCard(sitting: SignOff, roof: RoofIndex, is_practice: Bool) {
   var path: Path? = none
   live answers = filled_in(@dishes[0], @dishes[1], @path)
 
-  <Masthead current={none}/>
+  <Masthead current={:sign_off}/>
   <main class="flow narrow" tabindex="-1" autofocus>
     <h1>{roof_heading(sitting.number, roof)}</h1>
     if is_practice { <PracticeNotice/> }

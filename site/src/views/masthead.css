@@ -11,7 +11,7 @@
 .name { display: flex; align-items: center; gap: 8px; padding: 12px 0; font-weight: 700; white-space: nowrap; }
 .name :global(svg) { width: 22px; height: 22px; color: var(--signal); }
 
-nav { display: flex; flex-wrap: nowrap; gap: 0; }
+nav { display: flex; flex-wrap: nowrap; gap: 0; margin-inline-start: auto; }
 
 nav a {
   display: grid;
@@ -29,12 +29,23 @@ nav a {
 nav a:hover { color: var(--panel-text); }
 nav a[aria-current] { border-color: var(--signal); background: var(--panel-well); color: var(--panel-text); }
 
+.sign-off {
+  padding: 6px 14px;
+  border: 1px solid var(--panel-muted);
+  border-radius: 8px;
+  color: var(--panel-text);
+  text-decoration: none;
+  white-space: nowrap;
+}
+
+.sign-off:hover, .sign-off[aria-current] { border-color: var(--signal); color: var(--signal); }
+
 .stars { font-size: 0.8rem; letter-spacing: 1px; }
 .won { color: var(--signal); }
 
 @media (width < 1120px) {
   .masthead { flex-wrap: wrap; }
-  nav { display: grid; flex: 1 0 100%; grid-template-columns: repeat(6, 1fr); }
+  nav { display: grid; order: 1; flex: 1 0 100%; grid-template-columns: repeat(6, 1fr); }
   nav a { padding-inline: 2px; }
 }
 

@@ -1,6 +1,6 @@
 import test_tabs { BrowserTab, css, open_blank_tab, open_tab, wait }
 import ../rules/lessons { Lesson }
-import ./trainee { climb_down, mend_false_peak, open_job }
+import ./trainee { begin_test, climb_down, heading, mend_false_peak, open_job, says_practice }
 
 with test_tabs
 
@@ -98,9 +98,8 @@ test "no link on the roof loses a search, unless the trainee chooses to leave" {
   // The dish ends where it began, so only the search is at stake.
   for key in ["2", "left", "right"] { tab.press(key) }
   before = search(tab)
-  expect tab.count(css("a")) == Lesson.all.size
-  for lesson in Lesson.all {
-    link = link_to(lesson.title)
+  expect tab.count(css("a")) == Lesson.all.size + 1
+  for link in Lesson.all.map(lesson => link_to(lesson.title)) + [css("a.sign-off")] {
     is_open = tab.attribute(link, "aria-current") == "page"
     for by_pointer in [true, false] {
       if by_pointer { tab.click(link) } else { tab.press_in(link, "enter") }
@@ -182,4 +181,36 @@ test "Back and a reload drop the search unasked, even while the question is up" 
   tab.back()
   expect open_job(tab) == "First signal, Job 1" and tab.count(css("dialog")) == 0
   expect tab.browser_messages().is_empty()
+}
+
+test "Sign-off leads past tests that would be practice, and the lessons skip an unfinished test" {
+  set_time_limit(120s)
+  tab = open_tab("/?lesson=both_ends&job=1")
+  climb_down(tab)
+  tab.visit("/?lesson=first_signal&job=2")
+  climb_down(tab)
+  tab.visit("/?test=1")
+  expect says_practice(tab)
+  tab.click("Sign-off")
+  expect tab.address() == "/?test=2" and not says_practice(tab)
+  begin_test(tab, "Achieng")
+  tab.click(link_to("Both ends"))
+  expect open_job(tab) == "Both ends, Job 3"
+  tab.click(link_to("The ridge"))
+  expect open_job(tab) == "The ridge, Job 1"
+  climb_down(tab)
+  expect tab.attribute("Another like this", "href") == "?lesson=ridge&job=3"
+  tab.visit("/?lesson=ridge")
+  expect open_job(tab) == "The ridge, Job 3"
+}
+
+test "Sign-off asks before a search is lost, and Leave opens the test" {
+  tab = open_tab("/?lesson=ridge&job=12")
+  tab.press("r")
+  tab.click("Sign-off")
+  tab.click("Stay")
+  expect_ridge_search(tab)
+  tab.click("Sign-off")
+  tab.click("Leave")
+  expect heading(tab) == "Sign-off test 1" and tab.attribute("Sign-off", "aria-current") == "page"
 }

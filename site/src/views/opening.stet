@@ -20,7 +20,7 @@ pub view Opening(number: JobNumber, is_practice: Bool) {
     }
   }
 
-  <Masthead current={none}/>
+  <Masthead current={:sign_off}/>
   <main class="flow narrow" tabindex="-1" autofocus>
     <h1>"Sign-off test {number}"</h1>
     if is_practice { <PracticeNotice is_begun={false}/> }

@@ -28,7 +28,7 @@ pub view ResultSheet(sitting: SignOff, finish: Finish) {
     }
   }
 
-  <Masthead current={none}/>
+  <Masthead current={:sign_off}/>
   <main class="flow result {finish.outcome.name}-result" tabindex="-1" autofocus>
     <header>
       <h1>"Test {sitting.number}: {finish.outcome.words}"</h1>

@@ -95,6 +95,7 @@ test "15 stars and three right cards are Not yet, for the cards alone" {
   expect tab.texts(css(".others a")) == ["Test 13, Otieno, Unfinished"]
   tab.click("Copy result")
   expect tab.copied() == "{copied_sheet}\nTest 13, Otieno, Unfinished"
+  expect tab.attribute("Sign-off", "href") == "?test=13"
   tab.click("Test 13, Otieno, Unfinished")
   expect heading(tab) == "Test 13, roof 1 of 5"
 }
@@ -215,7 +216,7 @@ test "a search outlasts reloads and a visit to a lesson, and the sheet replays a
   expect heading(tab) == "Test 12, roof 2 of 5" and tab.texts(css(".far .setting"))[1] == "0.0°"
   tab.click(css("nav a", showing: "The ridge"))
   expect heading(tab) == "The ridge" and tab.count(css("dialog")) == 0
-  tab.back()
+  tab.click("Sign-off")
   click_times(tab, "Tilt up at Kinoo", 6)
   climb_down(tab)
   tab.reload()

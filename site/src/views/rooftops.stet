@@ -2,19 +2,18 @@
 import router
 import widgets/dialog
 import widgets/shortcuts
-import ../progress
 import ../rules/attempt { Attempt }
 import ../rules/chalk { Chalk }
 import ../rules/controls { Dish, End, Move, Setup }
 import ../rules/job { Job }
-import ../rules/lessons { Lesson, test_briefing }
+import ../rules/lessons { test_briefing }
 import ../rules/meter { Meter }
 import ../rules/units { dbm }
 import ./banner { Banner }
 import ./field_card { FieldCardButton }
 import ./gauge { Gauge }
 import ./keys
-import ./masthead { Masthead }
+import ./masthead { Masthead, Place }
 import ./pattern { Pattern }
 import ./practice_notice { PracticeNotice }
 import ./roof { Roof }
@@ -75,17 +74,17 @@ pub view Rooftops(job: Job, work: Attempt, purpose: Purpose, on.step: (End, Move
     }
   }
 
-  fn protect_search(lesson: Lesson, click: PointerEvent) {
+  fn protect_search(place: Place, click: PointerEvent) {
     if purpose != :lesson { return }
-    if lesson == job.lesson {
+    if place == :lesson(job.lesson) {
       click.prevent_default()
     } else if work.steps() > 0 {
       click.prevent_default()
-      ask_to_leave(lesson)
+      ask_to_leave(place)
     }
   }
 
-  action ask_to_leave(lesson: Lesson) {
+  action ask_to_leave(place: Place) {
     skip if running
 
     is_leaving = await dialog.confirm(
@@ -95,7 +94,7 @@ pub view Rooftops(job: Job, work: Attempt, purpose: Purpose, on.step: (End, Move
       decline: "Stay",
       is_destructive: true,
     )
-    if is_leaving { router.push(progress.lesson_link(lesson)) }
+    if is_leaving { router.push(place.link()) }
   }
 
   task swing_dish {
@@ -125,7 +124,7 @@ pub view Rooftops(job: Job, work: Attempt, purpose: Purpose, on.step: (End, Move
 
   // The masthead is inside this, so that the keys work with the focus on one of its links too.
   <div on.keydown={press(event)}>
-    <Masthead current={if is_test { none } else { job.lesson }} on.follow={protect_search(value.0, value.1)}/>
+    <Masthead current={if is_test { :sign_off } else { :lesson(job.lesson) }} on.follow={protect_search(value.0, value.1)}/>
     <main class="workbench" tabindex="-1" autofocus>
       <Banner
         title={if purpose is :test_roof(heading, _) { heading } else { job.lesson.title }}
