@@ -4,6 +4,7 @@
 
 /* The instruments are dark whether the page is light or dark, so their colors are fixed. */
 :root {
+  --page: light-dark(#f7f1e7, #0f1216);
   --panel-radius: 14px;
   --panel: #1d252e;
   --panel-well: #11171e;
@@ -18,10 +19,10 @@
   --bad: #ff8f7d;
 }
 
-html, body { background: light-dark(#f7f1e7, #0f1216); }
+html, body { background: var(--page); }
 
 .workbench { display: grid; gap: 12px; max-width: 1340px; margin: 0 auto; padding: 12px 20px 20px; }
-.workbench:focus { outline: none; }
+main:focus { outline: none; }
 .workbench.passed { --headline: light-dark(#1b7038, var(--good)); }
 .workbench.failed { --headline: light-dark(#a3260f, var(--bad)); }
 

@@ -2,9 +2,7 @@
 .question { display: grid; grid-template-columns: 1fr 1fr; gap: 8px; }
 
 .question label {
-  min-height: 44px;
-  padding: 0 12px;
-  align-items: center;
+  padding: 12px;
   border: 1px solid var(--border);
   border-radius: var(--radius);
 }

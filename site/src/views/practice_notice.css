@@ -1,1 +1,1 @@
-.practice { margin: 0; }
+:global(.workbench) > .practice { margin: 0; }

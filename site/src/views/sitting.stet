@@ -59,7 +59,12 @@ view RoofDebrief(sitting: SignOff, roof: RoofIndex, is_practice: Bool) {
   var work = sitting.work(roof)
   note = "{roof_heading(sitting.number, roof)} · {@job.lesson.title}"
 
-  <Debrief job={@job} work={@work} note={if is_practice { "{note} · Practice" } else { note }} current={:sign_off}>
+  <Debrief
+    job={@job}
+    work={@work}
+    note={if is_practice { "{note} · Practice" } else { note }}
+    current={:sign_off}
+  >
     <a class="button" href="?lesson={@job.lesson.name}&job={@job.number}">"Practise this job"</a>
     <a class="button primary" href={progress.test_link(sitting.number)}>"Back to the sheet"</a>
   </Debrief>

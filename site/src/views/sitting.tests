@@ -1,4 +1,4 @@
-import test_tabs { BrowserTab, css, open_tab, wait }
+import test_tabs { BrowserTab, css, open_blank_tab, open_tab, wait }
 import ../rules/lessons { Lesson }
 import ./trainee { begin_test, climb_down, hand_in, heading, says_practice }
 
@@ -104,4 +104,44 @@ fn catch_up_unheard(frozen: BrowserTab, tab: BrowserTab) -> Text? {
   saved = tab.stored(:local, "logbook")
   frozen.store(:local, "logbook", saved, is_heard: false)
   saved
+}
+
+fn expect_to_fit(tab: BrowserTab) {
+  expect not tab.overflows_horizontally(css("html")) and tab.bounding_box(css(".masthead")).y == 0.0
+}
+
+test "a whole test can be tapped through on a phone, and every page fits, with the widest name" {
+  set_time_limit(240s)
+  tab = open_blank_tab()
+  tab.add_touch_screen()
+  tab.resize(each(340, 768), 700)
+  tab.visit("/?test=9999")
+  begin_test(tab, "W".repeat(40))
+  tab.visit("/?test=12")
+  expect_to_fit(tab)
+  begin_test(tab, "W".repeat(40))
+  for _ in 0..5 {
+    expect_to_fit(tab)
+    wait(1s)
+    tab.tap("Lock off and climb down")
+    expect_to_fit(tab)
+    wait(1s)
+    for question in ["near", "far", "path"] { tab.tap(css(".{question} label:last-child")) }
+    tab.tap("Hand in")
+  }
+
+  expect_to_fit(tab)
+  expect not tab.overflows_horizontally(css("div:has(> table)"))
+  wait(1s)
+  tab.tap("Copy result")
+  expect tab.copied()?.contains("Outcome: Not yet") == true
+  tab.tap("Replay roof 5")
+  expect_to_fit(tab)
+}
+
+test "pressing things at random in a test breaks nothing" {
+  set_time_limit(120s)
+  tab = open_tab("/?test=12")
+  begin_test(tab, "Achieng")
+  tab.run_random_steps(40)
 }

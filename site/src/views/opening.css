@@ -1,0 +1,1 @@
+.rules { display: grid; gap: 8px; max-width: 42rem; }
