@@ -75,7 +75,11 @@ view Visit(job: Job) {
       on.climb_down={climb_down()}
     />
   } else {
-    note: Text = if @is_practice { "Practice, so the stars aren't kept" } else { "{job.lesson.title}, job {job.number}" }
+    note: Text = if @is_practice {
+      "Practice, so the stars aren't kept"
+    } else {
+      "{job.lesson.title}, job {job.number}"
+    }
     <Debrief job={job} work={@work} note={note} current={:lesson(job.lesson)}>
       <button on.click={climb_up()}>"Climb back up"</button>
       <NextJobs job={job} passed={job.link.passes(@work.setup())}/>

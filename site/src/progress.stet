@@ -30,7 +30,9 @@ pub fn step(number: JobNumber, roof: RoofIndex, end: End, move: Move) {
   @saved.change(it => it.step(number, roof, end, move))
 }
 
-pub fn lock_off(number: JobNumber, roof: RoofIndex) { @saved.change(it => it.lock_off(number, roof)) }
+pub fn lock_off(number: JobNumber, roof: RoofIndex) {
+  @saved.change(it => it.lock_off(number, roof))
+}
 
 pub fn hand_in(number: JobNumber, roof: RoofIndex, card: Card) {
   today = locale.local_date(Clock.now()) else panic("the device's clock gives no date")

@@ -1,5 +1,5 @@
-// Reads the lesson and the job, or else the test, from their words in an address. A part that's left
-// out is none.
+// Reads the lesson and the job, or else the test, from their words in an address. A part that's
+// left out is none.
 import ./job { JobNumber }
 import ./lessons { Lesson }
 import ./sign_off { RoofIndex }

@@ -13,12 +13,14 @@ pub table Lesson | title: Str       | wind: Int {
 
 pub fn Lesson.next(self) -> Lesson? { Lesson.all.get(Int(self) + 1) }
 
-const advice_on_the_average: Text = "Ignore the meter's peak. The wind can fool even the average at the "
-  + "edge of the green, so go on until the average is within 1 dB of expected."
+const advice_on_the_average: Text =
+  "Ignore the meter's peak. The wind can fool even the average at the "
+    + "edge of the green, so go on until the average is within 1 dB of expected."
 
 // Every roof of a sign-off test has this, so that it gives nothing away.
-pub const test_briefing: Text = "Find what's wrong and put it right. Note how things stood on arrival, "
-  + "since the job card will ask. Locking off is final. {advice_on_the_average}"
+pub const test_briefing: Text =
+  "Find what's wrong and put it right. Note how things stood on arrival, "
+    + "since the job card will ask. Locking off is final. {advice_on_the_average}"
 
 pub fn Lesson.briefing(self, route: Route) -> Text {
   words: Text = match self {

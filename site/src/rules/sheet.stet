@@ -99,7 +99,9 @@ pub fn Sheet.plain_text(self, others: [Listing]) -> Text {
   for row in @rows {
     lines.push("\nRoof {row.place}: {row.towns} ({row.lesson})")
     lines.push("{row.signal}, {row.stars} of 3 stars, {row.steps.with_noun("step", "steps")}")
-    for answer in row.card { lines.push("{answer.question}: {answer.given}{answer.correction()}") }
+    for answer in row.card {
+      lines.push("{answer.question}: {answer.given}{answer.correction()}")
+    }
   }
 
   lines.push("\nOther tests in this browser:")

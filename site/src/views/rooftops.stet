@@ -124,18 +124,19 @@ pub view Rooftops(job: Job, work: Attempt, purpose: Purpose, on.step: (End, Move
 
   // The masthead is inside this, so that the keys work with the focus on one of its links too.
   <div on.keydown={press(event)}>
-    <Masthead current={if is_test { :sign_off } else { :lesson(job.lesson) }} on.follow={protect_search(value.0, value.1)}/>
+    <Masthead
+      current={if is_test { :sign_off } else { :lesson(job.lesson) }}
+      on.follow={protect_search(value.0, value.1)}
+    />
     <main class="workbench" tabindex="-1" autofocus>
       <Banner
         title={if purpose is :test_roof(heading, _) { heading } else { job.lesson.title }}
         note={if is_test { figures } else { "Job {job.number} · {figures}" }}
-        text={
-          match purpose {
-            :lesson => job.lesson.briefing(job.route)
-            :practice => practice_briefing
-            :test_roof(_, _) => test_briefing
-          }
-        }
+        text={match purpose {
+          :lesson => job.lesson.briefing(job.route)
+          :practice => practice_briefing
+          :test_roof(_, _) => test_briefing
+        }}
       >
         <FieldCardButton/>
         <button class="primary" on.click={on.climb_down()}>"Lock off and climb down"</button>
