@@ -216,8 +216,22 @@ pub fn Logbook.hand_in(edit self, number: JobNumber, roof: RoofIndex, card: Card
   is_practice = @is_practice_test(number)
   if edit @tests.get(number) is some(sitting) { sitting.hand_in(roof, card, day, is_practice) }
   if @is_unfinished(number) { return }
-  for lesson in tested_lessons {
-    @entries.get_or_insert(lesson.name, Entry {}).debriefed.add(number)
+  debrief_test(edit @entries, number)
+}
+
+fn debrief_test(edit entries: Map<Text, Entry>, number: JobNumber) {
+  for at, lesson in tested_lessons {
+    // The lessons that are done are those numbered 1 to `at`, since First signal is 0.
+    invariant every other: Lesson {
+      was = (old entries).get(other.name) else Entry {}
+      now = entries.get(other.name) else Entry {}
+      now.stars == was.stars and now.next_job == was.next_job and every job: JobNumber {
+        now.debriefed.has(job)
+          == (was.debriefed.has(job) or (job == number and 1 <= Int(other) <= at))
+      }
+    }
+
+    entries.get_or_insert(lesson.name, Entry {}).debriefed.add(number)
   }
 }
 

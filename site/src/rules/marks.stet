@@ -22,8 +22,19 @@ pub Outcome is Json
 // A roof that has been locked off, with the card that was handed in for it.
 pub data DoneRoof { job: Job, work: Attempt, card: Card }
 
-pub fn DoneRoof.stars(self) -> StarCount { verdict.stars(@job.link, @work.setup()).count() }
-pub fn DoneRoof.is_card_right(self) -> Bool { @card == right_card(@job) }
+pub fn DoneRoof.stars(self) -> StarCount {
+  // The stars are for where the search ended, whatever it passed through.
+  claim @work.trail.last() is some(final) and result == verdict.stars(@job.link, final).count()
+
+  verdict.stars(@job.link, @work.setup()).count()
+}
+
+pub fn DoneRoof.is_card_right(self) -> Bool {
+  spec right = right_card(@job)
+  claim result == (@card.near == right.near and @card.far == right.far and @card.path == right.path)
+
+  @card == right_card(@job)
+}
 
 pub data Marks { stars: Int, right_cards: Int }
 

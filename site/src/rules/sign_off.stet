@@ -89,7 +89,9 @@ pub fn SignOff.stage(self) -> Stage {
   if @locked.size > @cards.size { :at_card(@cards.size) } else { :on_roof(@cards.size) }
 }
 
-pub fn SignOff.job(self, roof: RoofIndex) -> Job { Job(roof_order(@number)[roof], @number) }
+fn job_at(number: JobNumber, roof: RoofIndex) -> Job { Job(roof_order(number)[roof], number) }
+
+pub fn SignOff.job(self, roof: RoofIndex) -> Job { job_at(@number, roof) }
 
 fn replay(job: Job, presses: [Press]) -> Attempt {
   var work = Attempt(job.start)
@@ -107,9 +109,20 @@ pub fn SignOff.work(self, roof: RoofIndex) -> Attempt {
 }
 
 pub fn SignOff.done_roofs(self) -> List<DoneRoof> {
-  claim result.size == @cards.size
+  claim if @finish is not none { result.size == 5 }
+  claim every i, roof in result {
+    roof == DoneRoof { job: @job(i), work: @work(i), card: @cards[i] }
+  }
 
-  List.filled_by(@cards.size, i => DoneRoof { job: @job(i), work: @work(i), card: @cards[i] })
+  pair_up(@number, @locked, @cards)
+}
+
+// `hand_in` calls this before its SignOff is whole again, so it takes just the fields.
+fn pair_up(number: JobNumber, locked: [List<Press>], cards: [Card]) -> List<DoneRoof> {
+  List.filled_by(cards.size, i => {
+    job = job_at(number, i)
+    DoneRoof { job, work: replay(job, locked[i]), card: cards[i] }
+  })
 }
 
 // These three are each told the roof that the trainee can see, and do nothing if the test has moved
@@ -151,10 +164,8 @@ pub fn SignOff.hand_in(edit self, roof: RoofIndex, card: Card, day: Date, is_pra
   }
 
   if @stage() != :at_card(roof) { return }
-  if roof == roof_count - 1 {
-    last = DoneRoof { job: @job(roof), work: @work(roof), card }
-    @finish = Finish { day, outcome: marks.outcome(@done_roofs() + [last], is_practice) }
-  }
-
   @cards.push(card)
+  if @cards.size == roof_count {
+    @finish = Finish { day, outcome: marks.outcome(pair_up(@number, @locked, @cards), is_practice) }
+  }
 }
