@@ -1,6 +1,6 @@
 import test_tabs { BrowserTab, css, open_blank_tab, open_tab }
 import ./rules/lessons { Lesson }
-import ./views/trainee { click_times, climb_down, mend_false_peak }
+import ./views/trainee { click_times, climb_down, heading, mend_false_peak, says_practice }
 
 with test_tabs
 
@@ -177,4 +177,30 @@ test "with every job debriefed, the links lead to where their counts begin" {
   expect tab.has_text(css(".note"), "Job 6 ·") and is_practice_roof(tab)
   climb_down(tab)
   expect_links(tab, 7, 6)
+  expect tab.attribute("Sign-off", "href") == "?test=1"
+}
+
+test "a logbook from before tests were kept opens, and its debriefs count against a test" {
+  tab = open_blank_tab()
+  tab.store(:local, "logbook", `{"entries":{"ridge":{"stars":2,"next_job":2,"debriefed":[1]}}}`)
+  tab.visit("/?test=1")
+  expect says_practice(tab)
+  tab.click("Sign-off")
+  trainee.begin_test(tab, "Achieng")
+  tab.reload()
+  expect heading(tab) == "Test 2, roof 1 of 5" and tab.texts(css("nav .won")) == ["★★☆"]
+}
+
+test "a browser that can't save says so, and keeps a test and its debriefs while the page is open" {
+  set_time_limit(120s)
+  tab = open_tab("/?test=1")
+  tab.set_storage_full(true)
+  trainee.begin_test(tab, "Achieng")
+  expect tab.is_visible("Your changes couldn't be saved on this device.")
+  for _ in 0..5 {
+    climb_down(tab)
+    trainee.hand_in(tab, "main beam", "main beam", "clear")
+  }
+
+  expect heading(tab) == "Test 1: Not yet" and tab.attribute("Sign-off", "href") == "?test=2"
 }
