@@ -69,7 +69,7 @@ view Roofs(number: JobNumber, rows: List<Row>) {
   <data_table.Table table={@roofs} label="Roofs">
     view cell(row, field) {
       match field {
-        "towns" => <span class="towns">"{row.place}. {row.towns}"</span>
+        "towns" => "{row.place}. {row.towns}"
         "stars" => <span role="img" aria-label="{row.stars} of 3 stars">{star_row(row.stars)}</span>
         "card" => <ul class="answers">
           for answer in row.card key answer.question {
