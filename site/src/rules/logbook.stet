@@ -14,10 +14,12 @@ data Entry { stars: StarCount = 0, next_job: JobNumber = 1, debriefed: Set<JobNu
 Entry is Json
 
 // The entries are keyed by their lessons' names. The tests are kept with them, so that one save
-// both finishes a test and debriefs its jobs.
+// both finishes a test and debriefs its jobs. `hinted` has each test, begun or not, one of whose
+// jobs has been given a hint.
 pub type Logbook {
   entries: Map<Text, Entry> = Map(),
   pub readonly tests: Map<JobNumber, SignOff> = Map(),
+  hinted: Set<JobNumber> = Set(),
 }
   claim every number, sitting in @tests { sitting.number == number }
   claim every method { keeps_all_of(old self, self) }
@@ -26,11 +28,12 @@ pub type Logbook {
 
 pub Logbook is Json
 
-// No star is lost, and no debrief is forgotten.
+// No star is lost, and no debrief or hint is forgotten.
 spec fn keeps_all_of(was: Logbook, now: Logbook) -> Bool {
   every lesson: Lesson {
     now.stars(lesson) >= was.stars(lesson) and every number: JobNumber {
-      if was.is_debriefed(lesson, number) { now.is_debriefed(lesson, number) }
+      (if was.is_debriefed(lesson, number) { now.is_debriefed(lesson, number) })
+        and (if was.hinted.has(number) { now.hinted.has(number) })
     }
   }
 }
@@ -45,13 +48,15 @@ spec fn keeps_every_test(was: Logbook, now: Logbook) -> Bool {
   }
 }
 
-// A test turns Ready only if it met both marks, and none of its jobs had been debriefed.
+// A test turns Ready only if it met both marks, and none of its jobs had had a debrief or a hint.
 spec fn is_ready_only_if_earned(was: Logbook, now: Logbook) -> Bool {
   every number, sitting in now.tests {
     if sitting.finish?.outcome == :ready and was.tests.get(number) != sitting {
-      marks.meets_both_marks(sitting.done_roofs()) and every lesson: Lesson {
-        lesson == :first_signal or not was.is_debriefed(lesson, number)
-      }
+      marks.meets_both_marks(sitting.done_roofs())
+        and not was.hinted.has(number)
+        and every lesson: Lesson {
+          lesson == :first_signal or not was.is_debriefed(lesson, number)
+        }
     }
   }
 }
@@ -137,10 +142,24 @@ pub fn Logbook.record(edit self, lesson: Lesson, number: JobNumber, stars: StarC
   true
 }
 
-fn Logbook.has_shown_any_of(self, number: JobNumber) -> Bool {
-  claim result == any lesson: Lesson { lesson != :first_signal and @is_debriefed(lesson, number) }
+// A hint gives away answers of the test that its job is in, so it counts against that test.
+pub fn Logbook.record_hint(edit self, lesson: Lesson, number: JobNumber) {
+  claim every other: JobNumber {
+    @hinted.has(other) == (old @hinted.has(other) or (other == number and lesson != :first_signal))
+  }
 
-  tested_lessons.any(lesson => @is_debriefed(lesson, number))
+  // It costs no star, makes no job practice and moves no lesson's link.
+  claim identical(@entries, old @entries) and identical(@tests, old @tests)
+
+  if tested_lessons.has(lesson) { @hinted.add(number) }
+}
+
+fn Logbook.has_shown_any_of(self, number: JobNumber) -> Bool {
+  claim result
+    == (@hinted.has(number)
+      or any lesson: Lesson { lesson != :first_signal and @is_debriefed(lesson, number) })
+
+  @hinted.has(number) or tested_lessons.any(lesson => @is_debriefed(lesson, number))
 }
 
 // A test that hasn't been begun counts as practice if it would be.

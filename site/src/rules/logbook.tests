@@ -55,6 +55,28 @@ test "a debrief of any of its five jobs before the fifth card makes a test pract
   expect outcome_of(book, 12) == if is_spoilt { :practice } else { :ready }
 }
 
+test "a hint on any of its five jobs before the fifth card makes a test practice" {
+  (lesson, roofs_done) = (Lesson.all[each(0..6)], each(0..=5))
+  var book = Logbook()
+  book.begin(12, "Achieng")
+  do_right(edit book, 12, to: roofs_done)
+  book.record_hint(lesson, 13)
+  expect not book.is_practice_test(12)
+  book.record_hint(lesson, 12)
+  is_spoilt = lesson != :first_signal and roofs_done < 5
+  expect book.is_practice_test(12) == is_spoilt
+  do_right(edit book, 12, from: roofs_done)
+  expect outcome_of(book, 12) == if is_spoilt { :practice } else { :ready }
+}
+
+test "a hint counts against a test that hasn't been begun, and not against its own job" {
+  var book = Logbook()
+  book.record_hint(:ridge, 1)
+  expect book.is_practice_test(1) and book.next_test() == 2
+  expect json.decode<Logbook>(json.encode(book)) == book
+  expect book.next_job(:ridge) == 1 and book.record(:ridge, 1, 3) and book.stars(:ridge) == 3
+}
+
 test "the links skip an unfinished test's jobs, which still earn stars at their addresses" {
   var book = Logbook()
   for number in [1, 2, 9999] { book.begin(number, "Achieng") }

@@ -61,9 +61,9 @@ view Rules(number: JobNumber) {
       "This browser keeps your place. Its other tests are listed on your sheet, finished or not."
     </li>
     <li>
-      <strong>"A debrief makes it practice. "</strong>
-      "The roofs are job {number} of every lesson but the first. If one is debriefed in this browser "
-      "before your last card is in, the outcome is Practice."
+      <strong>"A debrief or a hint makes it practice. "</strong>
+      "The roofs are job {number} of every lesson but the first. If this browser shows a debrief "
+      "or a hint for one before your last card is in, the outcome is Practice."
     </li>
   </ul>
 }
