@@ -72,6 +72,7 @@ view Visit(job: Job) {
       work={@work}
       purpose={if @is_practice or @is_debriefed { :practice } else { :lesson }}
       on.step={@work.step(value.0, value.1)}
+      on.hint={progress.record_hint(job)}
       on.climb_down={climb_down()}
     />
   } else {

@@ -24,6 +24,8 @@ pub fn record(job: Job, setup: Setup) -> Bool {
   @saved.change(it => it.record(job.lesson, job.number, stars))
 }
 
+pub fn record_hint(job: Job) { @saved.change(it => it.record_hint(job.lesson, job.number)) }
+
 pub fn begin_test(number: JobNumber, name: Name) { @saved.change(it => it.begin(number, name)) }
 
 pub fn step(number: JobNumber, roof: RoofIndex, end: End, move: Move) {

@@ -61,7 +61,7 @@ pub proof fn a_true_dish_is_never_named(link: Link, setup: Setup, end: End) {
   claim setup.dish(end) != link.with_true_aim(setup).dish(end)
 }
 
-pub fn hint_line(job: Job, setup: Setup) -> Text {
+pub fn hint_words(job: Job, setup: Setup) -> Text {
   match hint_for(job.link, setup) {
     :peaked => "The link is peaked."
     :both_on_side_lobes => "Both dishes are on side lobes."

@@ -30,7 +30,7 @@ test "the ground has to take more than both dishes together, and the left dish w
 test "a hint names side lobes in the debrief's words" (lesson: Lesson, setup: Setup) {
   job = Job(lesson, 12)
   for tried in [setup, job.start, Setup { ..setup, near: job.link.known.near }] {
-    (line, debrief) = (hint_line(job, tried), report.explanation(job, [tried]))
+    (line, debrief) = (hint_words(job, tried), report.explanation(job, [tried]))
     expect if debrief.contains("side lobe") {
       debrief.starts_with(line)
     } else {

@@ -54,7 +54,7 @@ pub fn begin_test_12(browser: Str = "tab") -> BrowserTab {
 
 fn town(tab: BrowserTab, end: Str) -> Text { tab.texts(css(".{end} h2"))[0].cut(' ').0 }
 
-fn set_dish(tab: BrowserTab, end: Str, goal: (F64, F64, F64)) {
+pub fn set_dish(tab: BrowserTab, end: Str, goal: (F64, F64, F64)) {
   place = town(tab, end)
   now = tab.texts(css(".{end} .setting")).map(setting => {
     setting.replace("−", "-").replace("°", "").replace(" m", "").to_float() else panic("{setting}")

@@ -5,6 +5,7 @@ import widgets/shortcuts
 import ../rules/attempt { Attempt }
 import ../rules/chalk { Chalk }
 import ../rules/controls { Dish, End, Move, Setup }
+import ../rules/hint { hint_words }
 import ../rules/job { Job }
 import ../rules/lessons { test_briefing }
 import ../rules/meter { Meter }
@@ -12,6 +13,7 @@ import ../rules/units { dbm }
 import ./banner { Banner }
 import ./field_card { FieldCardButton }
 import ./gauge { Gauge }
+import ./hint_line { HintLine }
 import ./keys
 import ./masthead { Masthead, Place }
 import ./pattern { Pattern }
@@ -26,10 +28,17 @@ const swing_interval = 50ms
 const practice_briefing: Text = "This is practice, with the patterns showing, and earns no stars. "
   + "Swing through the rings, and see how the meter rises and dips on the way to the main beam."
 
-// A test's roof names no lesson and shows no patterns, even if the test is practice.
+// A test's roof names no lesson and has no patterns or hints, even if the test is practice.
 pub type Purpose = lesson | practice | test_roof(heading: Text, is_practice: Bool)
 
-pub view Rooftops(job: Job, work: Attempt, purpose: Purpose, on.step: (End, Move), on.climb_down) {
+pub view Rooftops(
+  job: Job,
+  work: Attempt,
+  purpose: Purpose,
+  on.step: (End, Move),
+  on.hint,
+  on.climb_down,
+) {
   var signal_meter = Meter(job, work.setup())
   var chalks = [Chalk(), Chalk()]
   var keyboard = shortcuts.Listener()
@@ -40,6 +49,9 @@ pub view Rooftops(job: Job, work: Attempt, purpose: Purpose, on.step: (End, Move
   // A dish that's been sent somewhere by the pointer gets there a step at a time.
   var swing: (End, Dish)? = none
 
+  // The hint's words aren't kept, so they can't fall behind the dishes.
+  var shows_hint = false
+
   fn take_reading(setup: Setup) {
     // Two dice make small gusts commoner than large ones.
     gust = Random.below(101) - Random.below(101)
@@ -49,6 +61,9 @@ pub view Rooftops(job: Job, work: Attempt, purpose: Purpose, on.step: (End, Move
   fn step(end: End, move: Move) {
     // `work` won't have this step until it's next drawn.
     setup = work.setup().after(end, move)
+
+    // A push against a stop isn't a step.
+    if setup != work.setup() { @shows_hint = false }
     on.step((end, move))
     take_reading(setup)
     @chalks[Int(end)].mark(setup, end, @signal_meter.latest())
@@ -63,6 +78,12 @@ pub view Rooftops(job: Job, work: Attempt, purpose: Purpose, on.step: (End, Move
   fn aim(end: End, goal: Dish?) {
     @active = end
     @swing = goal.map(dish => (end, dish))
+  }
+
+  fn ask_for_hint() {
+    @swing = none
+    on.hint()
+    @shows_hint = true
   }
 
   fn press(event: KeyEvent) {
@@ -139,6 +160,10 @@ pub view Rooftops(job: Job, work: Attempt, purpose: Purpose, on.step: (End, Move
         }}
       >
         <FieldCardButton/>
+        if not is_test {
+          <button on.click={ask_for_hint()}>"Hint"</button>
+          <HintLine line={if @shows_hint { hint_words(job, work.setup()) } else { none }}/>
+        }
         <button class="primary" on.click={on.climb_down()}>"Lock off and climb down"</button>
       </Banner>
       if purpose is :test_roof(_, true) { <PracticeNotice/> }

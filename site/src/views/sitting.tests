@@ -69,6 +69,7 @@ fn expect_no_hints(tab: BrowserTab, bar: List<Text>, is_practice: Bool) {
   expect Lesson.all.all(lesson => not shown.contains(lesson.title)) and not shown.contains("★")
   expect tab.count(css("nav [aria-current], canvas, .tree, .pinch, .awards, .outcome, .finding"))
     == 0
+  expect not tab.is_visible("Hint")
   expect tab.texts(css(".masthead")) == bar and says_practice(tab) == is_practice
 }
 
