@@ -191,6 +191,20 @@ test "a logbook from before tests were kept opens, and its debriefs count agains
   expect heading(tab) == "Test 2, roof 1 of 5" and tab.texts(css("nav .won")) == ["★★☆"]
 }
 
+test "a logbook from before hints were kept opens, and a frozen tab's hint loses none of it" {
+  set_time_limit(120s)
+  tab = open_tab("/?lesson=both_ends&job=1")
+  entries = `"entries":{"ridge":{"stars":2,"next_job":6,"debriefed":[5]}}`
+  tests = `"tests":[[12,{"number":12,"name":"Achieng","search":[],"locked":[[4]],"cards":[]}]]`
+  tab.store(:local, "logbook", "\{{entries},{tests}}", is_heard: false)
+  tab.click("Hint")
+  tab.visit("/?test=12")
+  expect tab.is_visible("Job card") and not says_practice(tab)
+  expect tab.texts(css("nav .won")) == ["★★☆"]
+  tab.visit("/?test=1")
+  expect says_practice(tab)
+}
+
 test "a browser that can't save says so, and keeps a test and its debriefs while the page is open" {
   set_time_limit(120s)
   tab = open_tab("/?test=1")

@@ -1,4 +1,4 @@
-import test_tabs { BrowserTab, css, open_tab, wait }
+import test_tabs { BrowserTab, css, open_blank_tab, open_tab, wait }
 import ../rules/lessons { Lesson }
 import ./candidate { set_dish }
 import ./trainee { click_times, climb_down }
@@ -146,4 +146,66 @@ test "every lesson has hints, and none follows the trainee to another job" {
     tab.click(css("nav a", showing: lesson.title))
     expect lines(tab).is_empty()
   }
+}
+
+fn open_on_phone(address: Str, width: Int, height: Int) -> BrowserTab {
+  tab = open_blank_tab()
+  tab.add_touch_screen()
+  tab.resize(width, height)
+  tab.visit(address)
+  tab
+}
+
+fn expect_in_view(tab: BrowserTab, width: Int, height: Int) {
+  line = tab.bounding_box(css(".hint"))
+  expect 0.0 <= line.x and line.x + line.width <= F64(width)
+  expect 0.0 <= line.y and line.y + line.height <= F64(height)
+  expect tab.bounding_boxes(css(".actions button")).all(button => not button.overlaps(line))
+  expect not tab.overflows_horizontally(css(".hint"))
+    and not tab.overflows_horizontally(css("html"))
+}
+
+test "on a phone, a hint stops a swing where it is, and its line stays in view" {
+  set_time_limit(120s)
+  tab = open_on_phone("/?lesson=both_ends&job=3", 390, 800)
+  start = settings(tab)
+  tab.finger_down(css(".near .slate"), -240.0, -100.0)
+  tab.finger_up()
+  wait(300ms)
+  stopped = settings(tab)
+  expect stopped != start and stopped[0] != "−12.0°"
+  tab.tap("Hint")
+  for _ in 0..2 {
+    expect settings(tab) == stopped and lines(tab) == [both_lobes]
+    expect_in_view(tab, 390, 800)
+    wait(2s)
+  }
+}
+
+test "the longest line is in view with the button at the window's top or its foot" {
+  set_time_limit(120s)
+  (width, is_at_top) = (each(320, 390, 844), each(false, true))
+  tab = open_on_phone("/?lesson=old_survey&job=6", width, 600)
+  button = tab.bounding_box("Hint")
+  height = if is_at_top { 340 } else { (button.y + button.height).ceil().to_int_clamped() }
+  if is_at_top { tab.scroll_by(css("main"), 0.0, button.y) }
+  tab.resize(width, height)
+  wait(1s)
+  top = tab.bounding_box(css("main")).y
+  tab.tap("Hint")
+  wait(1s)
+  expect lines(tab) == ["The Wundanyi dish is on a side lobe."]
+  expect tab.bounding_box(css("main")).y == top
+  expect_in_view(tab, width, height)
+}
+
+test "no map or button moves when the line comes or goes" {
+  set_time_limit(120s)
+  tab = open_on_phone("/?lesson=ridge&job=7", each(340, 768, 1280), 800)
+  controls = css(".slate, button")
+  before = tab.bounding_boxes(controls)
+  expect_hint(tab, blocked)
+  expect tab.bounding_boxes(controls) == before
+  tab.press("r")
+  expect lines(tab).is_empty() and tab.bounding_boxes(controls) == before
 }

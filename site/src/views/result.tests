@@ -171,6 +171,23 @@ test "a debrief in another tab before the fifth card makes the outcome Practice"
   expect_sheet(tab, "Practice", 15, 5)
 }
 
+test "a hint on one of its jobs, before the test or during it, makes the outcome Practice" {
+  set_time_limit(240s)
+  is_before = each(false, true)
+  lesson = open_tab("/?lesson=false_peak&job=12")
+  if is_before { lesson.click("Hint") }
+  tab = begin_test_12()
+  do_roofs(tab, 4)
+  expect says_practice(tab) == is_before
+  if not is_before { lesson.click("Hint") }
+  expect lesson.is_visible("The Kinoo dish is on a side lobe.")
+  expect not lesson.has_text(css(".story"), "This is practice")
+  tab.reload()
+  expect tab.has_text(css(".practice"), "shown a hint") and not tab.is_visible("Hint")
+  do_roofs(tab, 1)
+  expect_sheet(tab, "Practice", 15, 5)
+}
+
 fn skip_roofs(tab: BrowserTab, count: Int) {
   for _ in 0..count {
     climb_down(tab)
