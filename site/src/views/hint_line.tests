@@ -1,7 +1,7 @@
-import test_tabs { BrowserTab, css, open_blank_tab, open_tab, wait }
+import test_tabs { BrowserTab, css, open_tab, wait }
 import ../rules/lessons { Lesson }
 import ./candidate { set_dish }
-import ./trainee { click_times, climb_down }
+import ./trainee { click_times, climb_down, open_on_phone, settings }
 
 with test_tabs
 
@@ -11,8 +11,6 @@ const blocked = "The path is blocked. Try more mast."
 const kiserian_lobe = "The Kiserian dish is on a side lobe."
 
 fn lines(tab: BrowserTab) -> List<Text> { tab.texts(css("[role=status] .hint")) }
-
-fn settings(tab: BrowserTab) -> List<Text> { tab.texts(css(".setting")) }
 
 fn expect_hint(tab: BrowserTab, line: Str) {
   before = settings(tab)
@@ -146,14 +144,6 @@ test "every lesson has hints, and none follows the trainee to another job" {
     tab.click(css("nav a", showing: lesson.title))
     expect lines(tab).is_empty()
   }
-}
-
-fn open_on_phone(address: Str, width: Int, height: Int) -> BrowserTab {
-  tab = open_blank_tab()
-  tab.add_touch_screen()
-  tab.resize(width, height)
-  tab.visit(address)
-  tab
 }
 
 fn expect_in_view(tab: BrowserTab, width: Int, height: Int) {

@@ -1,10 +1,8 @@
 import test_tabs { BrowserTab, css, open_blank_tab, open_tab, wait }
 import ../rules/lessons { Lesson }
-import ./trainee { begin_test, climb_down, hand_in, heading, says_practice }
+import ./trainee { begin_test, climb_down, hand_in, heading, says_practice, settings }
 
 with test_tabs
-
-fn settings(tab: BrowserTab) -> List<Text> { tab.texts(css(".setting")) }
 
 test "tabs on one roof share its search, which outlasts a reload and Back" {
   (tab, other) = (open_tab("/?test=12"), open_tab("/?test=12"))

@@ -1,5 +1,5 @@
 import test_tabs { BrowserTab, css, open_blank_tab, open_tab, wait }
-import ./trainee { settled_signal }
+import ./trainee { begin_test, climb_down, hand_in, open_on_phone, settings, settled_signal }
 
 with test_tabs
 
@@ -75,4 +75,41 @@ test "a drag takes the far dish to opposite corners of its map, and leaves the n
   tab.pointer_up()
   wait(5s)
   expect tab.texts(css(".setting")) == ["+3.5°", "+2.0°", "3 m", "+12.0°", "+7.0°", "3 m"]
+}
+
+const kikuyu_start: List<Text> = ["+5.5°", "+2.0°", "3 m", "+3.0°", "−2.0°", "3 m"]
+
+fn expect_untouched(tab: BrowserTab, start: List<Text>) {
+  expect settings(tab) == start and tab.count(css(".mark")) == 0
+}
+
+// A point in a `.map` is in pixels from its corner, while one in its `.slate` is in the drawing's
+// units.
+test "on a phone, a swipe up a map scrolls to the meter, and neither that nor a pinch moves a dish" {
+  set_time_limit(120s)
+  tab = open_on_phone("/?test=12")
+  begin_test(tab, "Achieng")
+  climb_down(tab)
+  hand_in(tab, "side lobe", "side lobe", "clear")
+  wait(1s)
+  expect tab.bounding_box(css(".reading")).y > 800.0
+  tab.finger_down(css(".near .map"), 170.0, 60.0)
+  tab.finger_move(css(".near .map"), 170.0, 60.0 - 350.0)
+  tab.finger_up()
+  expect 0.0 < tab.bounding_box(css(".reading")).y < 770.0
+
+  tab.scroll_by(css(".middle"), 0.0, 2000.0)
+  for (finger, x) in [(1, 150.0), (2, 200.0)] {
+    tab.finger_down(css(".far .map"), x, 100.0, finger: finger)
+  }
+
+  for (finger, x) in [(1, 60.0), (2, 290.0)] {
+    tab.finger_move(css(".far .map"), x, 100.0, finger: finger)
+  }
+
+  for finger in [1, 2] { tab.finger_up(finger: finger) }
+  wait(3s)
+  expect_untouched(tab, kikuyu_start)
+  tab.reload()
+  expect_untouched(tab, kikuyu_start)
 }

@@ -1,5 +1,16 @@
 // Things that a trainee does and reads, which several files' page tests share.
-import test_tabs { BrowserTab, css, wait }
+import test_tabs { BrowserTab, css, open_blank_tab, wait }
+
+pub fn open_on_phone(address: Str, width: Int = 390, height: Int = 800) -> BrowserTab {
+  tab = open_blank_tab()
+  tab.add_touch_screen()
+  tab.resize(width, height)
+  tab.visit(address)
+  tab
+}
+
+// Returns the sweep, tilt and mast of the near dish, and then of the far one.
+pub fn settings(tab: BrowserTab) -> List<Text> { tab.texts(css(".setting")) }
 
 pub fn click_times(tab: BrowserTab, label: Str, times: Int) {
   for _ in 0..times { tab.click(label) }
