@@ -1,4 +1,6 @@
+import random
 import test_tabs { BrowserTab, css, open_blank_tab, open_tab, wait }
+import ../rules/controls { End }
 import ./trainee { begin_test, climb_down, hand_in, open_on_phone, settings, settled_signal }
 
 with test_tabs
@@ -112,4 +114,70 @@ test "on a phone, a swipe up a map scrolls to the meter, and neither that nor a 
   expect_untouched(tab, kikuyu_start)
   tab.reload()
   expect_untouched(tab, kikuyu_start)
+}
+
+// The ways to look around a page by touch. A pinch's second finger may be off the map.
+type Look = swipe | pinch_on_map | pinch_from_map | pinch_onto_map | two_finger_tap
+
+// Returns a number from `-reach` to `reach`.
+fn either_way(edit rng: random.Rng, reach: F64) -> F64 { (2.0 * rng.float() - 1.0) * reach }
+
+fn look_around(tab: BrowserTab, end: End, look: Look, edit rng: random.Rng) {
+  map = css(".{end.name} .map")
+  (x, y) = (170.0 + either_way(edit rng, 70.0), 100.0 + either_way(edit rng, 60.0))
+  if look == :swipe {
+    // A thumb wobbles as it lands, and then leans as much as 39° to one side.
+    rise = if end == :near { -100.0 } else { 100.0 }
+    tab.finger_down(map, x, y)
+    top = tab.bounding_box(map).y
+    tab.finger_move(map, x + either_way(edit rng, 5.0), y)
+    wait(200ms)
+    tab.finger_move(map, x + either_way(edit rng, 80.0), y + rise)
+    expect (tab.bounding_box(map).y - top) * rise > 0.0
+    tab.finger_move(map, 5.0, y)
+    tab.finger_up()
+    return
+  }
+
+  heading = css(".{end.name} header")
+  (first, second) = match look {
+    :pinch_from_map => ((map, x, y), (heading, 20.0, 10.0))
+    :pinch_onto_map => ((heading, 20.0, 10.0), (map, x, y))
+    else => ((map, x, y), (map, x + 40.0, y + either_way(edit rng, 30.0)))
+  }
+
+  for i, (target, across, down) in [first, second] {
+    tab.finger_down(target, across, down, finger: i + 1)
+    wait(100ms)
+  }
+
+  if look != :two_finger_tap {
+    tab.finger_move(map, x - 70.0, y, finger: if look == :pinch_onto_map { 2 } else { 1 })
+  }
+
+  for finger in [2, 1] { tab.finger_up(finger: finger) }
+}
+
+test "on any roof, no way of scrolling or zooming moves a dish or takes the keys" {
+  set_time_limit(120s)
+  (roof, end) = (each("lesson", "practice", "test"), End.all[each(0..2)])
+  tab = open_on_phone(if roof == "test" { "/?test=12" } else { "/?lesson=false_peak&job=12" })
+  if roof == "test" { begin_test(tab, "Achieng") }
+  if roof == "practice" {
+    climb_down(tab)
+    tab.reload()
+  }
+
+  tab.press("{Int(end.other()) + 1}")
+  start = settings(tab)
+  var rng = random.stream(roof.size, Int(end))
+  for look in Look.all[..] + [Look.swipe, Look.swipe] {
+    tab.scroll_by(css("main"), 0.0, tab.bounding_box(css(".{end.name} .map")).y - 400.0)
+    look_around(tab, end, look, edit rng)
+    wait(300ms)
+    expect_untouched(tab, start)
+  }
+
+  tab.press("r")
+  expect settings(tab)[3 * Int(end.other()) + 2] == "4 m"
 }
