@@ -3,7 +3,7 @@
   display: block;
   width: 100%;
   cursor: crosshair;
-  touch-action: none;
+  touch-action: pan-y pinch-zoom;
   user-select: none;
 }
 
@@ -20,3 +20,9 @@
 }
 
 .prompt.small { fill: var(--panel-muted); font-size: 13px; }
+.for-touch { display: none; }
+
+@media (any-pointer: coarse) {
+  .for-mouse { display: none; }
+  .for-touch { display: inline; }
+}

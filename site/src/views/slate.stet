@@ -1,17 +1,69 @@
 // The map that a trainee drags on to swing a dish. It shows only what the meter has told them.
+import browser
 import ../rules/chalk { Chalk }
 import ../rules/controls { Dish }
 import ./bracket { Crosshair, Scales, aim_under, view_box, x_of, y_of }
 import ./heat
 
+// A finger that stays within this many pixels of where it landed is tapping.
+const tap_reach = 10.0
+
+// A mouse drags from the moment that it's pressed. A finger or a pen may be there to scroll or
+// zoom, so it rests until it lifts or sets off.
+type Grip = loose | resting(id: Int, client_x: F64, client_y: F64) | dragging(id: Int)
+
 // `on.aim` gets where the dish should swing to, or none if it should stop where it is.
 pub view Slate(town: Str, dish: Dish, chalk: Chalk, on.aim: Dish?) {
-  var held_by: Int? = none
+  var grip = Grip.loose
 
-  fn follow(event: PointerEvent) {
-    if @held_by != event.id { return }
+  fn aim_at(event: PointerEvent) {
     (pan, tilt) = aim_under(event)
     on.aim(Dish { ..dish, pan, tilt })
+  }
+
+  fn press(event: PointerEvent) {
+    if event.button != 0 { return }
+    if event.touch or event.pen {
+      @grip = :resting(event.id, event.client_x, event.client_y)
+    } else {
+      @grip = :dragging(event.id)
+      aim_at(event)
+    }
+  }
+
+  fn follow(event: PointerEvent) {
+    if @grip is :resting(id, x, y) and id == event.id {
+      (across, along) = ((event.client_x - x).abs(), (event.client_y - y).abs())
+      if max(across, along) > tap_reach {
+        @grip = if across > along { :dragging(id) } else { :loose }
+      }
+    }
+
+    if @grip == :dragging(event.id) { aim_at(event) }
+  }
+
+  fn lift(event: PointerEvent) {
+    match @grip {
+      :resting(id, _, _) if id == event.id => aim_at(event)
+      :dragging(id) if id == event.id => {}
+      else => return
+    }
+
+    @grip = :loose
+  }
+
+  fn let_go() {
+    if @grip is :dragging(_) { on.aim(none) }
+    @grip = :loose
+  }
+
+  // A second finger, anywhere on the page, makes a pinch. A touch that can't be canceled is one
+  // that has stopped a scroll.
+  fn watch_fingers() {
+    document.on_touchstart(
+      touch => if touch.touches.size > 1 or not touch.cancelable { let_go() },
+      passive: false,
+    )
   }
 
   <svg
@@ -19,16 +71,13 @@ pub view Slate(town: Str, dish: Dish, chalk: Chalk, on.aim: Dish?) {
     viewBox={view_box}
     role="img"
     aria-label="Where the {town} dish points"
-    on.pointerdown={
-      if event.button == 0 { @held_by = event.id }
-      follow(event)
-    }
+    on.mount={watch_fingers()}
+    on.pointerdown={press(event)}
     on.pointermove={follow(event)}
-    on.pointerup={if @held_by == event.id { @held_by = none }}
-    on.pointercancel={
-      @held_by = none
-      on.aim(none)
-    }
+    on.pointerup={lift(event)}
+    on.pointercancel={let_go()}
+    // The browser may judge the direction later than `follow` did, and mustn't scroll as well.
+    on.touchmove={if @grip is :dragging(_) { event.prevent_default() }}
   >
     <Scales/>
     <Marks chalk={chalk}/>
@@ -51,7 +100,8 @@ view Marks(chalk: Chalk) {
     }
     <circle class="best" cx={x_of(best.pan)} cy={y_of(best.tilt)} r="8"/>
   } else {
-    <text class="prompt" y="-116">"Drag here to swing the dish"</text>
+    <text class="prompt for-mouse" y="-116">"Drag here to swing the dish"</text>
+    <text class="prompt for-touch" y="-116">"Tap, or drag sideways, to swing the dish"</text>
     <text class="prompt small" y="120">"Each step leaves a chalk mark. Brighter is stronger."</text>
   }
 }

@@ -51,7 +51,8 @@ test "a touch that's canceled stops the swing" {
   tab = open_blank_tab()
   tab.add_touch_screen()
   tab.visit("/")
-  tab.finger_down(css(".near .slate"), -230.0, -40.0)
+  tab.finger_down(css(".near .slate"), 70.0, -40.0)
+  tab.finger_move(css(".near .slate"), -230.0, -40.0)
   wait(300ms)
   tab.cancel_touch()
   stopped = tab.texts(css(".near .setting"))
@@ -180,4 +181,44 @@ test "on any roof, no way of scrolling or zooming moves a dish or takes the keys
 
   tab.press("r")
   expect settings(tab)[3 * Int(end.other()) + 2] == "4 m"
+}
+
+test "a tap swings the dish once it lifts, and a drag that sets off sideways goes any way" {
+  set_time_limit(120s)
+  (tab, slate) = (open_on_phone("/?lesson=false_peak&job=1"), css(".far .slate"))
+  tab.finger_down(slate, -50.0, 30.0)
+  wait(200ms)
+  expect settings(tab)[3..5] == ["−2.5°", "+3.5°"]
+  tab.finger_up()
+  wait(1s)
+  expect settings(tab)[3..5] == ["−2.5°", "−1.5°"] and tab.count(css(".far .mark")) == 10
+
+  // The second drag turns upward after just 12 pixels, before Chromium has judged it.
+  place = tab.bounding_box(slate)
+  for (x, sweep) in [(50.0, "+2.5°"), (-33.0, "−1.5°")] {
+    tab.finger_down(slate, -50.0, 30.0)
+    tab.finger_move(slate, x, 30.0)
+    tab.finger_move(slate, x, -80.0)
+    tab.finger_up()
+    wait(2s)
+    expect settings(tab)[3..5] == [sweep, "+4.0°"] and tab.bounding_box(slate) == place
+  }
+}
+
+test "scrolling to the meter doesn't stop a swing that a tap began" {
+  set_time_limit(120s)
+  (tab, slate) = (open_on_phone("/"), css(".near .slate"))
+  tab.finger_down(slate, -200.0, -40.0)
+  tab.finger_up()
+  tab.finger_down(slate, 0.0, 0.0)
+  tab.finger_move(slate, 0.0, -140.0)
+  tab.finger_up()
+  wait(3s)
+  expect settings(tab)[..2] == ["−10.0°", "+2.0°"]
+}
+
+test "a map says how to swing its dish, by touch or by mouse" {
+  words = css(".near .prompt:not(.small)")
+  expect open_on_phone("/").texts(words) == ["Tap, or drag sideways, to swing the dish"]
+  expect open_tab("/", browser: "laptop").texts(words) == ["Drag here to swing the dish"]
 }
