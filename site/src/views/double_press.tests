@@ -17,7 +17,7 @@ fn press_at(tab: BrowserTab, by_finger: Bool, x: F64, y: F64) {
   }
 }
 
-// A finger never lands in quite the same place twice.
+// A hand slips a little between the two presses.
 fn press_twice(tab: BrowserTab, target: Str, by_finger: Bool, gap: Duration) {
   wait(1s)
   tab.hover(target)
@@ -25,7 +25,7 @@ fn press_twice(tab: BrowserTab, target: Str, by_finger: Bool, gap: Duration) {
   (x, y) = (box.x + box.width / 2.0, box.y + box.height / 2.0)
   if by_finger { tab.tap(target) } else { tab.click(target) }
   wait(gap)
-  press_at(tab, by_finger, if by_finger { x + 12.0 } else { x }, y)
+  press_at(tab, by_finger, x + 12.0, y)
   wait(1s)
 }
 
@@ -66,14 +66,7 @@ test "a double press on Begin or Hand in swings no dish, and a press a second la
 
 // Any step would have left a chalk mark, and any other control would have shown something.
 fn expect_to_open(tab: BrowserTab, target: Str, by_finger: Bool, title: Str) {
-  if by_finger {
-    press_twice(tab, target, true, 300ms)
-  } else {
-    wait(1s)
-    tab.double_click(target)
-    wait(1s)
-  }
-
+  press_twice(tab, target, by_finger, 300ms)
   expect heading(tab) == title and tab.count(css(".slate")) == 2
   expect tab.count(css(".mark, dialog, .hint")) == 0
 }

@@ -11,6 +11,7 @@ import ../rules/lessons { test_briefing }
 import ../rules/meter { Meter }
 import ../rules/units { dbm }
 import ./banner { Banner }
+import ./double_press
 import ./field_card { FieldCardButton }
 import ./gauge { Gauge }
 import ./hint_line { HintLine }
@@ -144,7 +145,7 @@ pub view Rooftops(
   figures = "Expect {dbm(job.link.expected)} · Passes at {dbm(job.link.pass_mark())}"
 
   // The masthead is inside this, so that the keys work with the focus on one of its links too.
-  <div on.keydown={press(event)}>
+  <div on.keydown={press(event)} on.mount={double_press.drop_second_half()}>
     <Masthead
       current={if is_test { :sign_off } else { :lesson(job.lesson) }}
       on.follow={protect_search(value.0, value.1)}
