@@ -1,6 +1,9 @@
 import test_tabs { BrowserTab, css, open_blank_tab, open_tab }
 import ./rules/lessons { Lesson }
-import ./views/trainee { click_times, climb_down, heading, mend_false_peak, says_practice }
+import ./views/candidate { begin_test_12, do_roofs, set_dish }
+import ./views/trainee {
+  click_times, climb_down, heading, mend_false_peak, says_practice, settings,
+}
 
 with test_tabs
 
@@ -217,4 +220,57 @@ test "a browser that can't save says so, and keeps a test and its debriefs while
   }
 
   expect heading(tab) == "Test 1: Not yet" and tab.attribute("Sign-off", "href") == "?test=2"
+}
+
+fn says_it_cant_go_on(tab: BrowserTab) -> Bool {
+  tab.is_visible("This browser can't save, so the test can't go on.")
+}
+
+test "Begin and a lock-off happen only once they're saved, and keep the name and the search" {
+  set_time_limit(120s)
+  tab = open_tab("/?test=12")
+  tab.set_storage_full(true)
+  trainee.begin_test(tab, "Achieng")
+  expect heading(tab) == "Sign-off test 12" and tab.value("Your name") == "Achieng"
+  expect says_it_cant_go_on(tab)
+  tab.set_storage_full(false)
+  tab.click("Begin")
+  expect heading(tab) == "Test 12, roof 1 of 5" and not says_it_cant_go_on(tab)
+
+  tab.set_storage_full(true)
+  tab.click("Sweep left at Machakos")
+  for _ in 0..2 {
+    climb_down(tab)
+    expect settings(tab)[..2] == ["+2.5°", "+1.0°"] and says_it_cant_go_on(tab)
+    tab.click("Dismiss")
+  }
+
+  tab.set_storage_full(false)
+  climb_down(tab)
+  expect tab.is_visible("Job card") and not says_it_cant_go_on(tab)
+  tab.reload()
+  expect tab.is_visible("Job card")
+  expect tab.stored(:local, "logbook")?.contains(`"locked":[[0]]`) == true
+}
+
+test "a fifth card that isn't saved shows no outcome, and keeps its answers" {
+  set_time_limit(240s)
+  tab = begin_test_12()
+  do_roofs(tab, 4)
+  set_dish(tab, "near", (7.0, -1.0, 9.0))
+  set_dish(tab, "far", (-6.0, -3.0, 11.0))
+  climb_down(tab)
+  tab.set_storage_full(true)
+  trainee.hand_in(tab, "main beam", "main beam", "blocked")
+  expect heading(tab) == "Test 12, roof 5 of 5" and says_it_cant_go_on(tab)
+  expect tab.texts(css("label:has(:checked)")) == ["the main beam", "the main beam", "blocked"]
+  expect tab.count(css(".facts, .answers, table")) == 0
+  expect tab.attribute("Sign-off", "href") == "?test=12"
+
+  tab.set_storage_full(false)
+  tab.click("Hand in")
+  for _ in 0..2 {
+    expect tab.texts(css(".facts dd"))[3..] == ["Ready", "15 of 15", "5 of 5"]
+    tab.reload()
+  }
 }
