@@ -1,4 +1,5 @@
-import test_tabs { BrowserTab, css, open_blank_tab, open_tab }
+import random
+import test_tabs { BrowserTab, css, open_blank_tab, open_tab, wait }
 import ./rules/lessons { Lesson }
 import ./views/candidate { begin_test_12, do_roofs, set_dish }
 import ./views/trainee {
@@ -272,5 +273,58 @@ test "a fifth card that isn't saved shows no outcome, and keeps its answers" {
   for _ in 0..2 {
     expect tab.texts(css(".facts dd"))[3..] == ["Ready", "15 of 15", "5 of 5"]
     tab.reload()
+  }
+}
+
+// Counts the presses that have taken test 12 on, from 0 on its opening page to 11 on its sheet.
+fn presses_shown(tab: BrowserTab) -> Int {
+  if heading(tab) == "Sign-off test 12" { return 0 }
+  (_, rest) = heading(tab).cut_text("roof ")
+  roof = rest?.cut(' ').0.to_int() else return 11
+  if tab.is_visible("Job card") { 2 * roof } else { 2 * roof - 1 }
+}
+
+fn press_on(tab: BrowserTab, presses: Int) {
+  wait(1s)
+  if presses == 0 {
+    trainee.begin_test(tab, "Achieng")
+  } else if presses % 2 == 1 {
+    tab.press("r")
+    climb_down(tab)
+  } else {
+    trainee.hand_in(tab, "main beam", "main beam", "clear")
+  }
+}
+
+// What may come between a press that wasn't saved and the next try.
+type Meanwhile = nothing | reload | later_save | other_tab_goes_on
+
+test "whenever storage fills, a test goes on just as far as it's saved, and no reload undoes that" {
+  set_time_limit(240s)
+  var rng = random.new(each(0..4))
+  (tab, witness) = (open_tab("/?test=12"), open_tab("/?test=12"))
+  for presses in 0..11 {
+    tab.set_storage_full(true)
+    for _ in 0..1 + rng.below(2) {
+      press_on(tab, presses)
+      expect presses_shown(tab) == presses and says_it_cant_go_on(tab)
+    }
+
+    tab.set_storage_full(false)
+    meanwhile = Meanwhile.all[rng.below(4)]
+    if meanwhile == :reload { tab.reload() }
+    if meanwhile == :later_save {
+      // The refused press mustn't be saved along with something else.
+      tab.click(css("nav a", showing: "First signal"))
+      wait(1s)
+      climb_down(tab)
+      tab.back()
+    }
+
+    expect presses_shown(tab) == presses and presses_shown(witness) == presses
+    press_on(if meanwhile == :other_tab_goes_on { witness } else { tab }, presses)
+    witness.reload()
+    expect presses_shown(tab) == presses + 1 and not says_it_cant_go_on(tab)
+    expect witness.texts(css("h1, .setting, .facts")) == tab.texts(css("h1, .setting, .facts"))
   }
 }
