@@ -209,18 +209,26 @@ test "a logbook from before hints were kept opens, and a frozen tab's hint loses
   expect says_practice(tab)
 }
 
-test "a browser that can't save says so, and keeps a test and its debriefs while the page is open" {
+test "what wasn't saved outlasts a refused press and another tab's save, and is saved with the next" {
   set_time_limit(120s)
-  tab = open_tab("/?test=1")
+  (tab, other) = (begin_test_12(), open_tab("/?lesson=ridge&job=3"))
+  tab.click("Sweep left at Machakos")
+  tab.visit("/?lesson=ridge&job=12")
   tab.set_storage_full(true)
-  trainee.begin_test(tab, "Achieng")
-  expect tab.is_visible("Your changes couldn't be saved on this device.")
-  for _ in 0..5 {
-    climb_down(tab)
-    trainee.hand_in(tab, "main beam", "main beam", "clear")
-  }
-
-  expect heading(tab) == "Test 1: Not yet" and tab.attribute("Sign-off", "href") == "?test=2"
+  tab.click(each("Hint", "Lock off and climb down"))
+  tab.click("Sign-off")
+  wait(1s)
+  tab.click("Tilt up at Machakos")
+  climb_down(tab)
+  expect says_it_cant_go_on(tab) and says_practice(tab)
+  tab.set_storage_full(false)
+  other.click("Hint")
+  climb_down(tab)
+  tab.reload()
+  expect tab.is_visible("Job card") and says_practice(tab)
+  expect tab.stored(:local, "logbook")?.contains(`"locked":[[0,2]]`) == true
+  tab.visit("/?test=3")
+  expect says_practice(tab)
 }
 
 fn says_it_cant_go_on(tab: BrowserTab) -> Bool {
@@ -240,10 +248,10 @@ test "Begin and a lock-off happen only once they're saved, and keep the name and
 
   tab.set_storage_full(true)
   tab.click("Sweep left at Machakos")
-  for _ in 0..2 {
+  for is_dismissed in [false, true] {
+    if is_dismissed { tab.click("Dismiss") }
     climb_down(tab)
     expect settings(tab)[..2] == ["+2.5°", "+1.0°"] and says_it_cant_go_on(tab)
-    tab.click("Dismiss")
   }
 
   tab.set_storage_full(false)
@@ -296,8 +304,15 @@ fn press_on(tab: BrowserTab, presses: Int) {
   }
 }
 
+fn do_a_lesson(tab: BrowserTab) {
+  tab.click(css("nav a", showing: "First signal"))
+  wait(1s)
+  climb_down(tab)
+  tab.back()
+}
+
 // What may come between a press that wasn't saved and the next try.
-type Meanwhile = nothing | reload | later_save | other_tab_goes_on
+type Meanwhile = nothing | reload | later_save | other_tab_saves | other_tab_goes_on
 
 test "whenever storage fills, a test goes on just as far as it's saved, and no reload undoes that" {
   set_time_limit(240s)
@@ -311,20 +326,36 @@ test "whenever storage fills, a test goes on just as far as it's saved, and no r
     }
 
     tab.set_storage_full(false)
-    meanwhile = Meanwhile.all[rng.below(4)]
+    meanwhile = Meanwhile.all[rng.below(5)]
     if meanwhile == :reload { tab.reload() }
-    if meanwhile == :later_save {
-      // The refused press mustn't be saved along with something else.
-      tab.click(css("nav a", showing: "First signal"))
-      wait(1s)
-      climb_down(tab)
-      tab.back()
-    }
+    if meanwhile == :later_save { do_a_lesson(tab) }
+    if meanwhile == :other_tab_saves { do_a_lesson(witness) }
 
     expect presses_shown(tab) == presses and presses_shown(witness) == presses
-    press_on(if meanwhile == :other_tab_goes_on { witness } else { tab }, presses)
+    if meanwhile == :other_tab_goes_on { press_on(witness, presses) }
+
+    // A tab whose save has failed may not hear of that until its own next try.
+    if presses_shown(tab) == presses { press_on(tab, presses) }
     witness.reload()
     expect presses_shown(tab) == presses + 1 and not says_it_cant_go_on(tab)
     expect witness.texts(css("h1, .setting, .facts")) == tab.texts(css("h1, .setting, .facts"))
+  }
+}
+
+// Stet's own notice of a failed save may take the bottom 90 pixels.
+test "on a phone, the refusal is in view, and nothing covers it or the button" {
+  set_time_limit(120s)
+  (width, height) = each((390, 800), (640, 360))
+  tab = trainee.open_on_phone("/?test=12", width: width, height: height)
+  for presses in 0..3 {
+    tab.set_storage_full(true)
+    press_on(tab, presses)
+    expect says_it_cant_go_on(tab)
+    for box in tab.bounding_boxes(css(".refusal, button.primary")) {
+      expect box.y >= 0.0 and box.y + box.height <= F64(height) - 90.0
+    }
+
+    tab.set_storage_full(false)
+    press_on(tab, presses)
   }
 }

@@ -5,18 +5,25 @@ import ../rules/controls { End }
 import ../rules/sign_off { RoofIndex, SignOff, roof_heading }
 import ./masthead { Masthead }
 import ./practice_notice { PracticeNotice }
+import ./save_refusal { SaveRefusal }
 
 pub view JobCard(sitting: SignOff, roof: RoofIndex, is_practice: Bool) {
   var job = sitting.job(roof)
   var dishes: List<Pointing?> = [none, none]
   var path: Path? = none
+  var unsaved_tries = 0
   live answers = filled_in(@dishes[0], @dishes[1], @path)
+
+  fn hand_in() {
+    card = @answers else return
+    if not progress.hand_in(sitting.number, roof, card) { @unsaved_tries += 1 }
+  }
 
   <Masthead current={:sign_off}/>
   <main class="flow narrow" tabindex="-1" autofocus>
     <h1>{roof_heading(sitting.number, roof)}</h1>
     if is_practice { <PracticeNotice/> }
-    <form on.submit={if @answers is some(card) { progress.hand_in(sitting.number, roof, card) }}>
+    <form on.submit={hand_in()}>
       <hgroup>
         <h2>"Job card"</h2>
         <p>
@@ -54,6 +61,7 @@ pub view JobCard(sitting: SignOff, roof: RoofIndex, is_practice: Bool) {
         "The card needs all three answers, and can't be changed once it's in."
       </p>
       <footer><button class="primary" disabled={@answers is none}>"Hand in"</button></footer>
+      <SaveRefusal tries={@unsaved_tries}/>
     </form>
   </main>
 }

@@ -6,15 +6,17 @@ import ../rules/sign_off { longest_name, read_name }
 import ./masthead { Masthead }
 import ./other_tests { OtherTests }
 import ./practice_notice { PracticeNotice }
+import ./save_refusal { SaveRefusal }
 
 pub view Opening(number: JobNumber, is_practice: Bool) {
   var typed = ""
   var was_refused = false
+  var unsaved_tries = 0
   live is_wrong = @was_refused and read_name(@typed) is none
 
   fn begin() {
     if read_name(@typed) is some(name) {
-      progress.begin_test(number, name)
+      if not progress.begin_test(number, name) { @unsaved_tries += 1 }
     } else {
       @was_refused = true
     }
@@ -34,6 +36,7 @@ pub view Opening(number: JobNumber, is_practice: Bool) {
         <p class="danger" role="alert">"Give a name of 1 to {longest_name} characters."</p>
       }
       <footer><button class="primary">"Begin"</button></footer>
+      <SaveRefusal tries={@unsaved_tries}/>
     </form>
     <OtherTests number={number}/>
   </main>

@@ -20,6 +20,7 @@ import ./masthead { Masthead, Place }
 import ./pattern { Pattern }
 import ./practice_notice { PracticeNotice }
 import ./roof { Roof }
+import ./save_refusal { SaveRefusal }
 import ./scene { Scene }
 import ./slate { Slate }
 
@@ -32,10 +33,12 @@ const practice_briefing: Text = "This is practice, with the patterns showing, an
 // A test's roof names no lesson and has no patterns or hints, even if the test is practice.
 pub type Purpose = lesson | practice | test_roof(heading: Text, is_practice: Bool)
 
+// `unsaved_tries` counts the lock-offs of a test's roof that couldn't be saved.
 pub view Rooftops(
   job: Job,
   work: Attempt,
   purpose: Purpose,
+  unsaved_tries: Int = 0,
   on.step: (End, Move),
   on.hint,
   on.climb_down,
@@ -167,6 +170,7 @@ pub view Rooftops(
         }
         <button class="primary" on.click={on.climb_down()}>"Lock off and climb down"</button>
       </Banner>
+      <SaveRefusal tries={unsaved_tries}/>
       if purpose is :test_roof(_, true) { <PracticeNotice/> }
       <Scene job={job} setup={work.setup()} is_revealed={false}/>
       <div class="bench">

@@ -42,14 +42,16 @@ pub view Sitting(number: JobNumber) {
 
 view TestRoof(sitting: SignOff, roof: RoofIndex, is_practice: Bool) {
   var job = sitting.job(roof)
+  var unsaved_tries = 0
   live work = sitting.work(roof)
 
   <Rooftops
     job={@job}
     work={@work}
     purpose={:test_roof(roof_heading(sitting.number, roof), is_practice)}
+    unsaved_tries={@unsaved_tries}
     on.step={progress.step(sitting.number, roof, value.0, value.1)}
-    on.climb_down={progress.lock_off(sitting.number, roof)}
+    on.climb_down={if not progress.lock_off(sitting.number, roof) { @unsaved_tries += 1 }}
   />
 }
 
