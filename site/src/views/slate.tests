@@ -222,3 +222,19 @@ test "a map says how to swing its dish, by touch or by mouse" {
   expect open_on_phone("/").texts(words) == ["Tap, or drag sideways, to swing the dish"]
   expect open_tab("/", browser: "laptop").texts(words) == ["Drag here to swing the dish"]
 }
+
+test "in a half-width window, a click that slips a pixel leaves the dish where it was clicked" {
+  set_time_limit(120s)
+  (tab, slate) = (open_tab("/?lesson=false_peak&job=1"), css(".far .slate"))
+  tab.resize(960, 950)
+  box = tab.bounding_box(slate)
+  (x, y) = (box.x + box.width * 195.0 / 490.0, box.y + box.height * 175.0 / 290.0)
+  tab.point_at(css("html"), x, y)
+  tab.pointer_down()
+  tab.point_at(css("html"), x + 1.0, y)
+  tab.pointer_up()
+  wait(1s)
+  expect settings(tab)[3..5] == ["−2.5°", "−1.5°"]
+  climb_down(tab)
+  expect tab.texts(css(".outcome strong")) == ["−46.0 dBm"] and tab.count(css(".earned")) == 3
+}
