@@ -66,3 +66,21 @@ test "in every lesson, the buttons lead to the expected signal" {
 
   expect settled_signal(tab).is_near(F64(job.link.expected) / 10.0, 0.5)
 }
+
+// Ten jobs have every pair of towns, whose names share a line with the words about the keys.
+test "turning from one dish to the other moves no map or button, for any towns at any width" {
+  set_time_limit(240s)
+  (tab, controls) = (open_tab("/"), css(".slate, button"))
+  for number in 1..=10 {
+    tab.visit("/?lesson=false_peak&job={number}")
+    between = [290 + 10 * number, 730 + 10 * number, 960 + 20 * number]
+    for width in [390, 770, 850, 960, 1020, 1280][..] + between {
+      tab.resize(width, 1600)
+      before = tab.bounding_boxes(controls)
+      for key in ["2", "1"] {
+        tab.press(key)
+        expect tab.bounding_boxes(controls) == before
+      }
+    }
+  }
+}
