@@ -29,9 +29,12 @@ button:hover:enabled { background: #4a5967; }
   button { min-width: 0; }
 }
 
-.key-hint { color: var(--panel-muted); font-size: 0.78rem; }
+/* Both lines always take up their room, so that changing them never moves the map below. */
+.key-hints { display: grid; flex: auto; justify-items: end; }
+.key-hint { grid-area: 1 / 1; color: var(--panel-muted); font-size: 0.78rem; }
 .key-hint.active { color: var(--end); }
+.key-hint.unseen { visibility: hidden; }
 
 @media (pointer: coarse) {
-  .key-hint { display: none; }
+  .key-hints { display: none; }
 }

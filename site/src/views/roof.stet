@@ -16,9 +16,12 @@ pub view Roof(end: End, town: Str, dish: Dish, has_keys: Bool, children: view(),
   <section class="panel {end.name}" aria-label="{town} roof">
     <header>
       <h2>"{town} dish"</h2>
-      <span class="key-hint" class.active={has_keys}>
-        if has_keys { "Arrow keys work here" } else { "Press {Int(end) + 1} to use the arrow keys" }
-      </span>
+      <div class="key-hints">
+        <span class="key-hint active" class.unseen={not has_keys}>"Arrow keys work here"</span>
+        <span class="key-hint" class.unseen={has_keys}>
+          "Press {Int(end) + 1} to use the arrow keys"
+        </span>
+      </div>
     </header>
     children()
     <div class="controls">
