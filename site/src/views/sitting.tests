@@ -144,3 +144,27 @@ test "pressing things at random in a test breaks nothing" {
   begin_test(tab, "Achieng")
   tab.run_random_steps(40)
 }
+
+test "the next person sees whose test it is, and can start their own without touching it" {
+  set_time_limit(120s)
+  tab = open_tab("/?test=1")
+  begin_test(tab, "Achieng")
+  tab.press("r")
+  as_left = settings(tab)
+  tab.visit("/?lesson=ridge&job=2")
+  tab.click("Hint")
+  tab.click("Sign-off")
+  expect heading(tab) == "Test 1, roof 1 of 5" and tab.is_visible("Achieng")
+
+  saved = tab.stored(:local, "logbook")
+  tab.click("Not Achieng? Start another test")
+  expect heading(tab) == "Sign-off test 3" and tab.stored(:local, "logbook") == saved
+  expect tab.texts(css(".others a")) == ["Test 1, Achieng, Unfinished"]
+  begin_test(tab, "Baraka")
+  climb_down(tab)
+  expect tab.is_visible("Job card") and tab.is_visible("Baraka")
+  tab.click("Not Baraka? Start another test")
+  expect heading(tab) == "Sign-off test 4"
+  tab.click("Sign-off")
+  expect heading(tab) == "Test 1, roof 1 of 5" and settings(tab) == as_left
+}
