@@ -1,6 +1,8 @@
 import test_tabs { BrowserTab, css, open_blank_tab, open_tab, wait }
 import ../rules/lessons { Lesson }
-import ./trainee { begin_test, climb_down, hand_in, heading, says_practice, settings }
+import ./trainee {
+  begin_test, climb_down, hand_in, heading, open_on_phone, says_practice, settings,
+}
 
 with test_tabs
 
@@ -167,4 +169,27 @@ test "the next person sees whose test it is, and can start their own without tou
   expect heading(tab) == "Sign-off test 4"
   tab.click("Sign-off")
   expect heading(tab) == "Test 1, roof 1 of 5" and settings(tab) == as_left
+}
+
+test "every roof and card has its name and the way out in view, for any name in any window" {
+  set_time_limit(240s)
+  (name, width, height) = each(
+    ("W".repeat(40), 390, 800),
+    ("W".repeat(40), 640, 360),
+    ("<b>Wanjirũ</b> wa Ngũgĩ", 320, 568),
+    ("A", 1280, 800),
+  )
+  tab = open_on_phone("/?test=12", width: width, height: height)
+  begin_test(tab, name)
+  for page in 0..10 {
+    for target in [css("strong", text: name), "Not {name}? Start another test"] {
+      box = tab.bounding_box(target)
+      expect box.x >= 0.0 and box.x + box.width <= F64(width)
+      expect box.y >= 0.0 and box.y + box.height <= F64(height)
+    }
+
+    expect_to_fit(tab)
+    wait(1s)
+    if page % 2 == 0 { climb_down(tab) } else { hand_in(tab, "main beam", "main beam", "clear") }
+  }
 }
