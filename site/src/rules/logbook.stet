@@ -192,6 +192,22 @@ pub fn Logbook.next_test(self) -> JobNumber {
   1
 }
 
+// Returns the test to offer someone who has landed in another trainee's.
+pub fn Logbook.test_for_newcomer(self) -> JobNumber? {
+  claim if result is some(number) { not @tests.has(number) and not @is_practice_test(number) }
+
+  // No such test is passed over, and there's none only if none is left.
+  claim every lower: JobNumber {
+    if result is none or (result is some(number) and lower < number) { @tests.has(lower) or @is_practice_test(lower) }
+  }
+
+  for number in 1..=last_number {
+    if not @tests.has(number) and not @has_shown_any_of(number) { return number }
+  }
+
+  none
+}
+
 // If another tab has begun the test already, its name stands.
 pub fn Logbook.begin(edit self, number: JobNumber, name: Name) {
   claim @tests.get(number) == (old @tests.get(number) else SignOff(number, name))

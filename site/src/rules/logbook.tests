@@ -99,3 +99,16 @@ test "Sign-off leads to the lowest unfinished test, or else the lowest fresh one
   expect book.next_test() == 9999
   expect book.record(:both_ends, 9999, 0) and book.next_test() == 1
 }
+
+test "a newcomer is offered the lowest test that's neither begun nor practice, if there is one" {
+  var book = Logbook()
+  for number in [1, 2, 6] { book.begin(number, "Achieng") }
+  do_right(edit book, 2)
+  book.record_hint(:ridge, 3)
+  expect book.record(:call_out, 4, 0) and book.record(:first_signal, 5, 0)
+  expect book.test_for_newcomer() == 5
+  for number in 5..9999 { book.record_hint(:ridge, number) }
+  expect book.test_for_newcomer() == 9999
+  book.begin(9999, "Baraka")
+  expect book.test_for_newcomer() is none
+}

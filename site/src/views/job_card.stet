@@ -4,6 +4,7 @@ import ../rules/card { Card, Path, Pointing }
 import ../rules/controls { End }
 import ../rules/sign_off { RoofIndex, SignOff, roof_heading }
 import ./masthead { Masthead }
+import ./name_tag { NameTag }
 import ./practice_notice { PracticeNotice }
 import ./save_refusal { SaveRefusal }
 
@@ -21,6 +22,7 @@ pub view JobCard(sitting: SignOff, roof: RoofIndex, is_practice: Bool) {
 
   <Masthead current={:sign_off}/>
   <main class="flow narrow" tabindex="-1" autofocus>
+    <NameTag name={sitting.name}/>
     <h1>{roof_heading(sitting.number, roof)}</h1>
     if is_practice { <PracticeNotice/> }
     <form on.submit={hand_in()}>

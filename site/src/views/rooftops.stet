@@ -17,6 +17,7 @@ import ./gauge { Gauge }
 import ./hint_line { HintLine }
 import ./keys
 import ./masthead { Masthead, Place }
+import ./name_tag { NameTag }
 import ./pattern { Pattern }
 import ./practice_notice { PracticeNotice }
 import ./roof { Roof }
@@ -31,7 +32,7 @@ const practice_briefing: Text = "This is practice, with the patterns showing, an
   + "Swing through the rings, and see how the meter rises and dips on the way to the main beam."
 
 // A test's roof names no lesson and has no patterns or hints, even if the test is practice.
-pub type Purpose = lesson | practice | test_roof(heading: Text, is_practice: Bool)
+pub type Purpose = lesson | practice | test_roof(heading: Text, name: Text, is_practice: Bool)
 
 // `unsaved_tries` counts the lock-offs of a test's roof that couldn't be saved.
 pub view Rooftops(
@@ -144,7 +145,7 @@ pub view Rooftops(
     }
   }
 
-  is_test = purpose is :test_roof(_, _)
+  is_test = purpose is :test_roof(_, _, _)
   figures = "Expect {dbm(job.link.expected)} · Passes at {dbm(job.link.pass_mark())}"
 
   // The masthead is inside this, so that the keys work with the focus on one of its links too.
@@ -154,13 +155,14 @@ pub view Rooftops(
       on.follow={protect_search(value.0, value.1)}
     />
     <main class="workbench" tabindex="-1" autofocus>
+      if purpose is :test_roof(_, name, _) { <NameTag name={name}/> }
       <Banner
-        title={if purpose is :test_roof(heading, _) { heading } else { job.lesson.title }}
+        title={if purpose is :test_roof(heading, _, _) { heading } else { job.lesson.title }}
         note={if is_test { figures } else { "Job {job.number} · {figures}" }}
         text={match purpose {
           :lesson => job.lesson.briefing(job.route)
           :practice => practice_briefing
-          :test_roof(_, _) => test_briefing
+          :test_roof(_, _, _) => test_briefing
         }}
       >
         <FieldCardButton/>
@@ -171,7 +173,7 @@ pub view Rooftops(
         <button class="primary" on.click={on.climb_down()}>"Lock off and climb down"</button>
       </Banner>
       <SaveRefusal tries={unsaved_tries}/>
-      if purpose is :test_roof(_, true) { <PracticeNotice/> }
+      if purpose is :test_roof(_, _, true) { <PracticeNotice/> }
       <Scene job={job} setup={work.setup()} is_revealed={false}/>
       <div class="bench">
         for end in End.all {

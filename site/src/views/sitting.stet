@@ -48,7 +48,7 @@ view TestRoof(sitting: SignOff, roof: RoofIndex, is_practice: Bool) {
   <Rooftops
     job={@job}
     work={@work}
-    purpose={:test_roof(roof_heading(sitting.number, roof), is_practice)}
+    purpose={:test_roof(roof_heading(sitting.number, roof), sitting.name, is_practice)}
     unsaved_tries={@unsaved_tries}
     on.step={progress.step(sitting.number, roof, value.0, value.1)}
     on.climb_down={if not progress.lock_off(sitting.number, roof) { @unsaved_tries += 1 }}

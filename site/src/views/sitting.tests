@@ -127,7 +127,11 @@ test "a whole test can be tapped through on a phone, and every page fits, with t
     tab.tap("Lock off and climb down")
     expect_to_fit(tab)
     wait(1s)
-    for question in ["near", "far", "path"] { tab.tap(css(".{question} label:last-child")) }
+    for question in ["near", "far", "path"] {
+      tab.tap(css(".{question} label:last-child"))
+      wait(1s)
+    }
+
     tab.tap("Hand in")
   }
 
@@ -192,4 +196,16 @@ test "every roof and card has its name and the way out in view, for any name in 
     wait(1s)
     if page % 2 == 0 { climb_down(tab) } else { hand_in(tab, "main beam", "main beam", "clear") }
   }
+}
+
+test "with no other test left to start, a roof and its card show just the name" {
+  set_time_limit(120s)
+  tab = open_blank_tab()
+  hinted = List.filled_by(9998, i => "{i + 2}").join(",")
+  tab.store(:local, "logbook", `{"hinted":[` + hinted + "]}")
+  tab.visit("/?test=1")
+  begin_test(tab, "Achieng")
+  expect tab.texts(css(".name-tag")) == ["Trainee: Achieng"]
+  climb_down(tab)
+  expect tab.is_visible("Job card") and tab.texts(css(".name-tag")) == ["Trainee: Achieng"]
 }
