@@ -198,7 +198,9 @@ pub fn Logbook.test_for_newcomer(self) -> JobNumber? {
 
   // No such test is passed over, and there's none only if none is left.
   claim every lower: JobNumber {
-    if result is none or (result is some(number) and lower < number) { @tests.has(lower) or @is_practice_test(lower) }
+    if result is none or (result is some(number) and lower < number) {
+      @tests.has(lower) or @is_practice_test(lower)
+    }
   }
 
   for number in 1..=last_number {
