@@ -10,11 +10,17 @@ const tap_reach = 10.0
 
 // A mouse drags from the moment that it's pressed. A finger or a pen may be there to scroll or
 // zoom, so it rests until it lifts or sets off.
-type Grip = loose | resting(id: Int, client_x: F64, client_y: F64) | dragging(id: Int)
+type Grip =
+  | loose
+  | resting(id: Int, client_x: F64, client_y: F64)
+  | dragging(id: Int, by_finger: Bool)
 
 // `on.aim` gets where the dish should swing to, or none if it should stop where it is.
 pub view Slate(town: Str, dish: Dish, chalk: Chalk, on.aim: Dish?) {
   var grip = Grip.loose
+
+  // The id of the latest pointer to land, if it joined a finger that had the grip.
+  var second_finger: Int? = none
 
   fn aim_at(event: PointerEvent) {
     (pan, tilt) = aim_under(event)
@@ -26,7 +32,7 @@ pub view Slate(town: Str, dish: Dish, chalk: Chalk, on.aim: Dish?) {
     if event.touch or event.pen {
       @grip = :resting(event.id, event.client_x, event.client_y)
     } else {
-      @grip = :dragging(event.id)
+      @grip = :dragging(event.id, false)
       aim_at(event)
     }
   }
@@ -35,17 +41,17 @@ pub view Slate(town: Str, dish: Dish, chalk: Chalk, on.aim: Dish?) {
     if @grip is :resting(id, x, y) and id == event.id {
       (across, along) = ((event.client_x - x).abs(), (event.client_y - y).abs())
       if max(across, along) > tap_reach {
-        @grip = if across > along { :dragging(id) } else { :loose }
+        @grip = if across > along { :dragging(id, true) } else { :loose }
       }
     }
 
-    if @grip == :dragging(event.id) { aim_at(event) }
+    if @grip is :dragging(id, _) and id == event.id { aim_at(event) }
   }
 
   fn lift(event: PointerEvent) {
     match @grip {
       :resting(id, _, _) if id == event.id => aim_at(event)
-      :dragging(id) if id == event.id => {}
+      :dragging(id, _) if id == event.id => {}
       else => return
     }
 
@@ -53,13 +59,34 @@ pub view Slate(town: Str, dish: Dish, chalk: Chalk, on.aim: Dish?) {
   }
 
   fn let_go() {
-    if @grip is :dragging(_) { on.aim(none) }
+    if @grip is :dragging(_, _) { on.aim(none) }
     @grip = :loose
   }
 
-  // A second finger, anywhere on the page, makes a pinch. A touch that can't be canceled is one
-  // that has stopped a scroll.
+  // A second finger makes a pinch. No map may hear it land, or it would pass for a new tap there.
+  fn let_go_if_second(landing: browser.PointerEvent) {
+    @second_finger = none
+    if @grip is :resting(_, _, _) | :dragging(_, true) and landing.pointer_type != "mouse" {
+      @second_finger = landing.pointer_id
+      landing.stop_propagation()
+      let_go()
+    }
+  }
+
+  // The browser makes no click out of two fingers, but it does out of a finger and a pen.
+  fn drop_if_second(click: browser.PointerEvent) {
+    if @second_finger is some(id) and id == click.pointer_id {
+      click.prevent_default()
+      click.stop_propagation()
+    }
+  }
+
   fn watch_fingers() {
+    document.on_pointerdown(landing => let_go_if_second(landing), capture: true)
+    document.on_click(click => drop_if_second(click), capture: true)
+
+    // A touch is also no tap if another finger is down anywhere on the page. Nor is one that can't
+    // be canceled, which has stopped a scroll.
     document.on_touchstart(
       touch => if touch.touches.size > 1 or not touch.cancelable { let_go() },
       passive: false,
@@ -77,7 +104,7 @@ pub view Slate(town: Str, dish: Dish, chalk: Chalk, on.aim: Dish?) {
     on.pointerup={lift(event)}
     on.pointercancel={let_go()}
     // The browser may judge the direction later than `follow` did, and mustn't scroll as well.
-    on.touchmove={if @grip is :dragging(_) { event.prevent_default() }}
+    on.touchmove={if @grip is :dragging(_, _) { event.prevent_default() }}
   >
     <Scales/>
     <Marks chalk={chalk}/>
